@@ -20,9 +20,8 @@ pub fn bar_point(position: Position, bar: Bar) -> Point {
 
 // Whether this is the middle of one of the display's bars.
 pub fn is_bar(point: Point, digit_count: DigitCount) -> Bool {
-  claim result == any position in 0..digit_count {
-    Bar.all.any(bar => point == bar_point(position, bar))
-  }
+  claim result
+    == any position in 0..digit_count { Bar.all.any(bar => point == bar_point(position, bar)) }
 
   position = Position.of(point.x / digit_pitch) else return false
   position < digit_count and Bar.all.any(bar => point == bar_point(position, bar))
