@@ -1,0 +1,56 @@
+// The SVG paths of wires and digits.
+import ../game/vector { Vector, bounds }
+import ../rules/digits { Bar }
+import ../rules/wire { Wire }
+import ./layout { half_bar }
+
+// A line stops this far short of a joint, as a fraction of a bar, so that its neighbors don't touch
+// it. Corners are rounded over the same length.
+const inset = 0.18
+
+// Separate bars, of a digit whose top left joint is at the origin.
+pub fn bars_path(bars: [Bar], bar_length: F64) -> Text {
+  reach = bar_length * (0.5 - inset)
+  bars
+    .map(bar => {
+      (x, y) = (F64(bar.x) * bar_length / 2.0, F64(bar.y) * bar_length / 2.0)
+      if bar.x == 1 { "M{x - reach} {y}H{x + reach}" } else { "M{x} {y - reach}V{y + reach}" }
+    })
+    .join("")
+}
+
+// The whole of a wire, links and all, with its center at the origin.
+pub fn wire_path(wire: Wire) -> Text { line_through(centered_joints(wire)) }
+
+// The parts of that which glow.
+pub fn glow_path(wire: Wire) -> Text {
+  joints = centered_joints(wire)
+  var path = "", start = 0
+  for index, stroke in wire.strokes {
+    if stroke.is_link {
+      path.add(line_through(joints[start..=index]))
+      start = index + 1
+    }
+  }
+
+  path + line_through(joints[start..])
+}
+
+fn centered_joints(wire: Wire) -> List<Vector> {
+  center = bounds(wire.joints).center
+  wire.joints.map(joint => Vector.of(joint).minus(center).times(half_bar))
+}
+
+fn line_through(joints: [Vector]) -> Text {
+  var path = ""
+  for index in 1..joints.size {
+    (from, to) = (joints[index - 1], joints[index])
+    margin = to.minus(from).times(inset)
+    path.add(if index == 1 { "M" } else { "Q{written(from)} " })
+    path.add("{written(from.plus(margin))}L{written(to.minus(margin))}")
+  }
+
+  path
+}
+
+fn written(point: Vector) -> Text { "{point.x.to_fixed(0)} {point.y.to_fixed(0)}" }

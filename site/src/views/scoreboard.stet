@@ -1,0 +1,135 @@
+// The cabinet, its empty digits, and the digits that each could still become.
+import ../game/vector { Vector }
+import ../rules/board { Board }
+import ../rules/digits { Bar, Digit, all_digits, form }
+import ../rules/grid { Position, digit_pitch }
+import ../rules/question { Question }
+import ./layout { Layout, bar_length, half_bar }
+import ./outlines { bars_path }
+
+const frame_width = 36.0
+const bulb_spacing = 46.0
+
+// How far a number's window reaches past its bars.
+const window_margin = 26.0
+
+// The room under each digit for its candidates.
+const candidates_width = 175.0
+
+pub view Scoreboard(board: Board, layout: Layout) {
+  <Cabinet layout={layout}/>
+  <g transform="translate({layout.origin.x} {layout.origin.y})">
+    <Windows question={board.question}/>
+    for position in 0..board.question.digit_count() {
+      <Place board={board} position={position} columns={layout.candidate_columns}/>
+    }
+  </g>
+}
+
+view Cabinet(layout: Layout) {
+  live width = layout.cabinet_width
+  live height = layout.cabinet_height
+
+  <g transform="translate({(layout.width - @width) / 2.0} 0)">
+    <rect class="frame" x="2" y="2" width={@width - 4.0} height={@height - 4.0} rx="30"/>
+    <rect
+      class="glass"
+      x={frame_width}
+      y={frame_width}
+      width={@width - 2.0 * frame_width}
+      height={@height - 2.0 * frame_width}
+      rx="10"
+    />
+    for index, bulb in bulbs(@width, @height) key index {
+      <circle class="bulb phase-{index % 3}" cx={bulb.x} cy={bulb.y} r="6.5"/>
+    }
+  </g>
+}
+
+// The bulbs go clockwise round the frame, so that their light can chase.
+fn bulbs(width: F64, height: F64) -> List<Vector> {
+  near = frame_width / 2.0 + 2.0
+  corners = [
+    Vector { x: near, y: near },
+    Vector { x: width - near, y: near },
+    Vector { x: width - near, y: height - near },
+    Vector { x: near, y: height - near },
+  ]
+
+  var found = List<Vector>()
+  for side, from in corners {
+    to = corners[(side + 1) % 4]
+    count = (from.distance_to(to) / bulb_spacing).to_int_clamped(1, 100)
+    for step in 0..count {
+      found.push(from.plus(to.minus(from).times(F64(step) / F64(count))))
+    }
+  }
+
+  found
+}
+
+fn left_of(position: Int) -> F64 { F64(position * digit_pitch) * half_bar }
+
+// The digits of one number share a window, and the signs stand between the windows.
+view Windows(question: Question) {
+  for index, width in question.widths key index {
+    left = left_of(question.start(index))
+    <rect
+      class="window"
+      x={left - window_margin}
+      y={-window_margin}
+      width={F64(2 * width - 1) * bar_length + 2.0 * window_margin}
+      height={2.0 * bar_length + 2.0 * window_margin}
+      rx="16"
+    />
+    if index > 0 {
+      <text class="sign" x={left - half_bar} y={bar_length}>{question.sign_before(index)}</text>
+    }
+  }
+}
+
+view Place(board: Board, position: Position, columns: Int) {
+  live shown = board.digit_at(position)
+  live candidates = board.candidates(position)
+
+  <g
+    class="place"
+    role="img"
+    aria-label="Digit {position + 1} {describe(@shown, @candidates)}"
+    transform="translate({left_of(position)} 0)"
+  >
+    <path class="sockets" d={bars_path(Bar.all, bar_length)}/>
+    for digit in all_digits {
+      <Candidate
+        digit={digit}
+        columns={columns}
+        is_possible={@candidates.has(digit)}
+        is_shown={@shown == digit}
+      />
+    }
+  </g>
+}
+
+fn describe(shown: Digit?, candidates: [Digit]) -> Text {
+  others = candidates.filter(digit => shown != digit).map(digit => "{digit}").join(", ")
+  digit = shown else return "could become {others}"
+  if others.is_empty() { "is {digit}" } else { "is {digit}, and could become {others}" }
+}
+
+view Candidate(digit: Digit, columns: Int, is_possible: Bool, is_shown: Bool) {
+  live pitch = candidates_width / F64(columns)
+  live size = @pitch * 0.5
+  live x = half_bar + (F64(digit % columns) - F64(columns - 1) / 2.0) * @pitch - @size / 2.0
+  live y = 2.0 * bar_length + 52.0 + F64(digit / columns) * @pitch * 1.42
+
+  <g
+    class="candidate"
+    class.possible={is_possible}
+    class.shown={is_shown}
+    data-digit={digit}
+    transform="translate({@x} {@y})"
+  >
+    <rect x={-0.4 * @size} y={-0.35 * @size} width={1.8 * @size} height={2.7 * @size} rx="5"/>
+    <path d={bars_path(form(digit), @size)} stroke-width={@size * 0.24}/>
+  </g>
+}

@@ -1,0 +1,65 @@
+/* The room, and the frame of the page. It's always dark, so that the wires can glow. */
+
+:root {
+  --night: #140b2b;
+  --gold: #ffc247;
+  --cream: #fff4dc;
+  --lilac: #bfb2e6;
+  --radius: 12px;
+  --font-heading: ui-rounded, "Avenir Next", "Trebuchet MS", system-ui, sans-serif;
+  background: var(--night);
+}
+
+.studio {
+  display: flex;
+  flex-direction: column;
+  gap: clamp(6px, 1.4vh, 16px);
+  height: 100dvh;
+  min-height: 480px;
+  padding: 10px clamp(8px, 2vw, 28px) 14px;
+  overflow: clip;
+  color: var(--cream);
+  outline: none;
+  background:
+    conic-gradient(from 128deg at 4% -6%, transparent, #ff5fd21c 9deg 17deg, transparent 26deg),
+    conic-gradient(from 206deg at 96% -6%, transparent, #48c8ff1c 9deg 17deg, transparent 26deg),
+    radial-gradient(ellipse 70% 26% at 50% 100%, #55248a66, transparent),
+    radial-gradient(ellipse 75% 60% at 50% 38%, #311a63, transparent),
+    var(--night);
+}
+
+.demand {
+  margin: 0;
+  font-size: clamp(1.15rem, min(5vw, 4vh), 2.1rem);
+  text-align: center;
+}
+
+/* The stage is as large as will fit, and keeps the shape of its drawing. */
+.stage-area {
+  display: grid;
+  flex: 1;
+  place-items: center;
+  min-height: 0;
+  container-type: size;
+}
+
+.stage {
+  position: relative;
+  width: min(100cqw, 100cqh * var(--aspect), 1500px);
+}
+
+.stage > svg {
+  display: block;
+  width: 100%;
+  overflow: visible;
+  touch-action: none;
+  user-select: none;
+  -webkit-user-select: none;
+  -webkit-tap-highlight-color: transparent;
+}
+
+.stage path {
+  fill: none;
+  stroke-linecap: round;
+  stroke-linejoin: round;
+}
