@@ -1,0 +1,168 @@
+// A round in play: the board, and the piece that the player has in hand. Places are on the grid of
+// rules/grid.stet, and a piece's place is that of its center.
+import ../rules/board { Board }
+import ../rules/grid { Pose, Spot, digit_pitch }
+import ../rules/spots { open_spots }
+import ../rules/wire { Wire }
+import ./vector { Vector, bounds }
+
+// How far a piece will jump to a spot. It's less than a bar, so a piece that's turned on the
+// display doesn't wander off to the other half of its digit.
+const reach = 1.5
+
+// Why a piece is lying loose on the display, where it counts for nothing.
+pub type Misfit = off_the_bars | bar_taken
+
+pub type Whereabouts = in_tray | dragged(Vector) | loose(Vector) | placed(Vector)
+
+pub type Game {
+  pub readonly board: Board,
+  pub readonly selected: Int? = none,
+  // How each piece lies while it isn't placed.
+  poses: List<Pose>,
+  // Where the player last put the selected piece. Each turn tries again from here.
+  aim: Vector? = none,
+  // During a drag, this goes from the pointer to the piece.
+  grip: Vector? = none,
+  // The board as it was when the latest move ended.
+  settled: Board,
+}
+
+pub fn Game.new(board: Board) -> Game {
+  Game { board, poses: List.filled(board.wires.size, Pose {}), settled: board }
+}
+
+pub fn center(wire: Wire, spot: Spot) -> Vector {
+  bounds(wire.joints.map(joint => spot.apply(joint))).center
+}
+
+pub fn Game.pose(self, piece: Int) -> Pose { @board.spots[piece]?.pose else @poses[piece] }
+
+pub fn Game.is_dragging(self) -> Bool { @grip is not none }
+
+pub fn Game.whereabouts(self, piece: Int) -> Whereabouts {
+  if @board.spots[piece] is some(spot) { return :placed(center(@board.wires[piece], spot)) }
+  if @selected != piece { return :in_tray }
+  aim = @aim else return :in_tray
+  if @is_dragging() { :dragged(aim) } else { :loose(aim) }
+}
+
+// The spot that the selected piece would take if it were let go now.
+pub fn Game.landing(self) -> Spot? { @nearest_spot(@board) }
+
+fn Game.nearest_spot(self, board: Board) -> Spot? {
+  (piece, aim) = (try @selected, try @aim)
+  wire = board.wires[piece]
+  open_spots(board, piece, @pose(piece))
+    .filter(spot => center(wire, spot).distance_to(aim) <= reach)
+    .min_by(spot => center(wire, spot).distance_to(aim))
+}
+
+pub fn Game.misfit(self) -> Misfit? {
+  if @whereabouts(try @selected) is not :loose(_) { return none }
+  empty = Board(@board.question, @board.wires)
+  if @nearest_spot(empty) is none { :off_the_bars } else { :bar_taken }
+}
+
+// A piece that was lying loose goes back to the tray once something else is selected.
+pub fn Game.select(edit self, piece: Int?) {
+  if @selected == piece { return }
+  @cancel_drag()
+  @selected = piece
+  @aim = none
+}
+
+// A piece on the display is held where it was pressed, and one from the tray by its center. `rise`
+// raises it, so that a finger doesn't hide it.
+pub fn Game.pick_up(edit self, piece: Int, pointer: Vector, rise: F64 = 0.0) {
+  @select(piece)
+  place = match @whereabouts(piece) {
+    :in_tray => pointer.minus(Vector { x: 0.0, y: rise })
+    :dragged(place) | :loose(place) | :placed(place) => place
+  }
+
+  @lift(piece)
+  @aim = place
+  @grip = place.minus(pointer)
+}
+
+pub fn Game.drag_to(edit self, pointer: Vector) {
+  if @grip is some(grip) { @aim = pointer.plus(grip) }
+}
+
+pub fn Game.drop(edit self) {
+  if not @is_dragging() { return }
+  @grip = none
+  @set_down()
+}
+
+// Puts the dragged piece back where it was placed, or else in the tray.
+pub fn Game.cancel_drag(edit self) {
+  if not @is_dragging() { return }
+  @board = @settled
+  @grip = none
+  @aim = none
+}
+
+// A tap selects a piece, and once it's selected each tap turns it.
+pub fn Game.tap_piece(edit self, piece: Int) {
+  if @selected == piece { @turn() } else { @select(piece) }
+}
+
+// A tap on the display sends the selected piece there, unless that's already placed.
+pub fn Game.tap_stage(edit self, place: Vector) {
+  piece = @selected else return
+  if @board.spots[piece] is not none or not @is_over_display(place) { return @select(none) }
+  @aim = place
+  @set_down()
+}
+
+pub fn Game.turn(edit self) {
+  if @selected is some(piece) { @change_pose(piece, @pose(piece).turned()) }
+}
+
+pub fn Game.flip(edit self) {
+  if @selected is some(piece) { @change_pose(piece, @pose(piece).flipped()) }
+}
+
+fn Game.change_pose(edit self, piece: Int, pose: Pose) {
+  if @whereabouts(piece) is :placed(place) { @aim = @aim else place }
+  @lift(piece)
+  @poses[piece] = pose
+  if not @is_dragging() { @set_down() }
+}
+
+// Returns the selected piece to the tray.
+pub fn Game.put_back(edit self) {
+  piece = @selected else return
+  @cancel_drag()
+  @lift(piece)
+  @aim = none
+  @settle()
+}
+
+fn Game.lift(edit self, piece: Int) {
+  @poses[piece] = @pose(piece)
+  @board.lift(piece)
+}
+
+// Places the selected piece if it fits near its aim. Otherwise it lies loose there, where the
+// player can turn it until it does.
+fn Game.set_down(edit self) {
+  piece = @selected else return
+  aim = @aim else return
+  if @landing() is some(spot) {
+    _ = @board.place(piece, spot)
+  } else if not @is_over_display(aim) {
+    @aim = none
+  }
+
+  @settle()
+}
+
+fn Game.is_over_display(self, place: Vector) -> Bool {
+  right = F64(@board.question.digit_count() * digit_pitch - 2)
+  -reach <= place.x <= right + reach and -reach <= place.y <= 4.0 + reach
+}
+
+fn Game.settle(edit self) { @settled = @board }

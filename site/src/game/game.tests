@@ -1,0 +1,85 @@
+import ../rules/helpers { at, board_of }
+
+fn place(x: F64, y: F64) -> Vector { Vector { x, y } }
+
+// A corner, a 7 and another corner, for a display of two digits.
+fn new_game() -> Game { Game(board_of(:two_rising, "RD RDD RD")) }
+
+fn Game.drag(edit self, piece: Int, to: Vector) {
+  @pick_up(piece, place(0.0, 12.0))
+  @drag_to(to)
+  @drop()
+}
+
+test "a piece that's dropped near a spot jumps to it" {
+  var game = new_game()
+  game.drag(0, place(5.6, 2.4))
+  expect game.board.spots[0] == at(2, 1)
+  expect game.whereabouts(0) == :placed(place(5.0, 3.0))
+}
+
+test "a piece that's dropped away from the display goes back to the tray" {
+  var game = new_game()
+  game.drag(0, place(1.0, 8.0))
+  expect game.whereabouts(0) == :in_tray and game.misfit() is none
+}
+
+test "a piece that's turned on the display lies loose until it fits again" {
+  var game = new_game()
+  game.drag(1, place(1.0, 2.0))
+  game.turn()
+  expect game.whereabouts(1) == :loose(place(1.0, 2.0)) and game.misfit() == :off_the_bars
+  expect game.board.lit_bars(0) == []
+  game.turn()
+  expect game.board.lit_bars(0) == [:upper_left, :lower_left, :bottom]
+  game.flip()
+  expect game.board.lit_bars(0) == [:upper_right, :lower_right, :bottom]
+}
+
+test "a piece that's dropped on another lies loose, until something else is selected" {
+  var game = new_game()
+  game.drag(0, place(1.0, 1.0))
+  game.drag(2, place(1.0, 1.0))
+  expect game.misfit() == :bar_taken and game.board.placed_count() == 1
+  game.select(1)
+  expect game.whereabouts(2) == :in_tray and game.whereabouts(1) == :in_tray
+}
+
+test "a placed piece is carried by the point that was pressed" {
+  var game = new_game()
+  game.drag(0, place(1.0, 1.0))
+  game.pick_up(0, place(2.0, 1.5), rise: 2.0)
+  game.drag_to(place(6.0, 1.5))
+  expect game.whereabouts(0) == :dragged(place(5.0, 1.0)) and game.landing() == at(2, 0)
+  expect game.board.placed_count() == 0
+}
+
+test "a drag that's canceled puts the piece back as it was, even after a turn" {
+  var game = new_game()
+  game.drag(0, place(1.0, 1.0))
+  game.pick_up(0, place(1.0, 1.0))
+  game.turn()
+  game.cancel_drag()
+  game.drag_to(place(5.0, 1.0))
+  game.drop()
+  expect game.board.spots[0] == at(0, 0) and game.pose(0) == Pose {}
+}
+
+test "taps select a piece, turn it and place it" {
+  var game = new_game()
+  game.tap_piece(0)
+  expect game.pose(0) == Pose {}
+  game.tap_piece(0)
+  game.tap_stage(place(1.0, 3.0))
+  expect game.board.lit_bars(0) == [:lower_right, :bottom]
+  game.tap_stage(place(5.0, 3.0))
+  expect game.board.lit_bars(0) == [:lower_right, :bottom] and game.selected is none
+}
+
+test "a piece that's put back keeps its pose" {
+  var game = new_game()
+  game.drag(0, place(1.0, 1.0))
+  game.flip()
+  game.put_back()
+  expect game.whereabouts(0) == :in_tray and game.pose(0).is_flipped
+}
