@@ -31,3 +31,71 @@
   stroke: color-mix(in srgb, var(--tint) 18%, white);
   stroke-width: 5.5;
 }
+
+.cell {
+  fill: #0b071955;
+  stroke: #ffffff12;
+  stroke-width: 2;
+  transition: fill 0.2s, stroke 0.2s, opacity 0.3s;
+}
+
+.cell.filled {
+  fill: #0b0719bb;
+  stroke: #ffffff26;
+  cursor: grab;
+}
+
+.cell.selected {
+  stroke: var(--tint);
+  stroke-width: 4;
+}
+
+.piece {
+  cursor: grab;
+  outline: none;
+  transition: transform 0.26s cubic-bezier(0.2, 0.9, 0.3, 1);
+}
+
+.piece .body { transition: transform 0.22s ease-out; }
+.piece.dragged { transition: none; }
+#stage.dragging, #stage.dragging * { cursor: grabbing; }
+
+/* This wide stroke catches the pointer, and marks the selected piece on the display. */
+.grip {
+  stroke: transparent;
+  stroke-width: 46;
+  transition: stroke 0.2s;
+}
+
+.halo, .ghost-wire { pointer-events: none; }
+.piece.placed.selected .grip { stroke: color-mix(in srgb, var(--tint) 24%, transparent); }
+.piece:hover .halo, .piece.selected .halo { opacity: 0.9; }
+
+/* A loose piece has no power, and lies askew so that it can't be taken for a placed one. */
+.piece.loose .body { rotate: -9deg; }
+.piece.loose .halo { opacity: 0; }
+.piece.loose .core { stroke: #1a1033; }
+
+.handle {
+  fill: #ffffff0a;
+  stroke: var(--tint);
+  stroke-width: 3;
+  stroke-dasharray: 3 12;
+  stroke-linecap: round;
+  cursor: grab;
+}
+
+.ghost-wire {
+  stroke: var(--tint);
+  stroke-width: 19;
+  opacity: 0.38;
+}
+
+.won .piece { --tint: #ffb52e; }
+.won .piece.placed .grip { stroke: transparent; }
+.won .halo { opacity: 1; }
+.halo, .gas, .core { transition: stroke 0.4s, opacity 0.2s; }
+
+@media (prefers-reduced-motion: reduce) {
+  .piece, .piece .body { transition: none; }
+}

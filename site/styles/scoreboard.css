@@ -13,11 +13,11 @@
 }
 
 .bulb {
-  fill: #ffd98a;
-  stroke: #ffb43d55;
+  fill: #ffdf94;
+  stroke: #ffb43d40;
   stroke-width: 8;
   paint-order: stroke;
-  opacity: 0.55;
+  opacity: 0.8;
 }
 
 .window {
@@ -51,3 +51,27 @@
 .candidate.possible path { stroke: #cfc3f5; }
 .candidate.shown rect { fill: var(--gold); }
 .candidate.shown path { stroke: #241300; }
+
+/* A whole digit's empty bars fade, so that it's easier to read. */
+.sockets { transition: stroke 0.3s; }
+.place.whole .sockets { stroke: #221a43; }
+.place.broken .sockets { stroke: #6b1d35; }
+.won .place.whole .sockets { stroke: #1a1234; }
+.won .sign { fill: var(--gold); }
+
+.won .bulb {
+  opacity: 1;
+  animation: chase 0.9s linear infinite;
+}
+
+.won .bulb.phase-1 { animation-delay: -0.6s; }
+.won .bulb.phase-2 { animation-delay: -0.3s; }
+
+@keyframes chase {
+  0% { fill: white; stroke: #ffd166cc; }
+  70% { opacity: 0.45; }
+}
+
+@media (prefers-reduced-motion: reduce) {
+  .won .bulb { animation: none; }
+}

@@ -63,3 +63,55 @@
   stroke-linecap: round;
   stroke-linejoin: round;
 }
+
+/* This keeps its height, so that the stage doesn't jump as the words change. */
+.remark {
+  display: grid;
+  place-items: center;
+  min-height: 1.5em;
+  margin: 0;
+  color: var(--lilac);
+  font-size: 1.05rem;
+  line-height: 1.3;
+  text-align: center;
+}
+
+.tone-warning { color: #ffa3b5; }
+.tone-cheer { color: var(--gold); }
+
+.controls, .controls > div {
+  display: flex;
+  justify-content: center;
+  gap: 6px;
+}
+
+.controls { gap: 24px; }
+
+.controls button {
+  min-height: 44px;
+  border-color: #ffffff24;
+  background: #ffffff12;
+  color: var(--cream);
+  touch-action: manipulation;
+}
+
+.controls button:enabled:hover { background: #ffffff26; }
+
+@media (max-width: 720px) {
+  .remark { min-height: 2.6em; font-size: 0.95rem; }
+  .controls { gap: 4px; }
+  .controls > div { display: contents; }
+
+  .controls button {
+    flex: 1;
+    flex-direction: column;
+    gap: 2px;
+    min-width: 0;
+    height: 54px;
+    padding: 0;
+    font-size: 0.7rem;
+    white-space: nowrap;
+  }
+
+  .controls svg { width: 20px; height: 20px; }
+}

@@ -13,9 +13,6 @@ const bulb_spacing = 46.0
 // How far a number's window reaches past its bars.
 const window_margin = 26.0
 
-// The room under each digit for its candidates.
-const candidates_width = 175.0
-
 pub view Scoreboard(board: Board, layout: Layout) {
   <Cabinet layout={layout}/>
   <g transform="translate({layout.origin.x} {layout.origin.y})">
@@ -94,6 +91,8 @@ view Place(board: Board, position: Position, columns: Int) {
 
   <g
     class="place"
+    class.whole={@shown is not none}
+    class.broken={@shown is none and board.placed_count() == board.wires.size}
     role="img"
     aria-label="Digit {position + 1} {describe(@shown, @candidates)}"
     transform="translate({left_of(position)} 0)"
@@ -117,10 +116,13 @@ fn describe(shown: Digit?, candidates: [Digit]) -> Text {
 }
 
 view Candidate(digit: Digit, columns: Int, is_possible: Bool, is_shown: Bool) {
-  live pitch = candidates_width / F64(columns)
-  live size = @pitch * 0.5
+  live pitch = if columns == 5 { 32.0 } else { 43.0 }
+  live size = @pitch * 0.52
+
+  // A 1 has only its right-hand bars, so it's moved over to look centered.
+  live nudge = if digit == 1 { -@size / 2.0 } else { 0.0 }
   live x = half_bar + (F64(digit % columns) - F64(columns - 1) / 2.0) * @pitch - @size / 2.0
-  live y = 2.0 * bar_length + 52.0 + F64(digit / columns) * @pitch * 1.42
+  live y = 2.0 * bar_length + 52.0 + F64(digit / columns) * @pitch * 1.52
 
   <g
     class="candidate"
@@ -130,6 +132,10 @@ view Candidate(digit: Digit, columns: Int, is_possible: Bool, is_shown: Bool) {
     transform="translate({@x} {@y})"
   >
     <rect x={-0.4 * @size} y={-0.35 * @size} width={1.8 * @size} height={2.7 * @size} rx="5"/>
-    <path d={bars_path(form(digit), @size)} stroke-width={@size * 0.24}/>
+    <path
+      d={bars_path(form(digit), @size)}
+      stroke-width={@size * 0.24}
+      transform="translate({@nudge} 0)"
+    />
   </g>
 }

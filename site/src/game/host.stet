@@ -1,0 +1,54 @@
+// What the quiz's host has to say about the game.
+import ../rules/board { Board }
+import ./game { Game }
+
+pub type Tone = calm | warning | cheer
+pub data Remark { text: Text, tone: Tone = :calm }
+
+pub fn remark(game: Game) -> Remark {
+  if game.misfit() is some(misfit) {
+    return warning(match misfit {
+      :off_the_bars => "It doesn’t line up with the bars. Turn it, flip it or move it."
+      :bar_taken => "No bar can be covered twice. Turn it, flip it or move it."
+    })
+  }
+
+  board = game.board
+  match board.verdict() {
+    :correct(digits) => Remark { text: "{board.question.write(digits)} is correct!", tone: :cheer }
+    :untrue(digits) =>
+      warning("Every digit is whole, but {board.question.write(digits)} isn’t true.")
+    :broken_digit => warning("Every piece is on, but {list_broken(board)} whole.")
+    :unfinished => Remark { text: advice(game) }
+  }
+}
+
+fn warning(text: Str) -> Remark { Remark { text, tone: :warning } }
+
+// Such as "digit 2 isn’t" or "digits 1, 2 and 4 aren’t".
+fn list_broken(board: Board) -> Text {
+  var broken = List<Text>()
+  for position in 0..board.question.digit_count() {
+    if board.digit_at(position) is none { broken.push("{position + 1}") }
+  }
+
+  last = broken.pop() else panic("a broken board has a broken digit")
+  if broken.is_empty() {
+    "digit {last} isn’t"
+  } else {
+    "digits {broken.join(", ")} and {last} aren’t"
+  }
+}
+
+fn advice(game: Game) -> Text {
+  if game.selected is some(piece) and game.whereabouts(piece) is :in_tray {
+    return "Tap it again to turn it, or drag it onto the display."
+  }
+
+  placed = game.board.placed_count()
+  if placed == 0 {
+    return "Drag every wire onto the display. Which numbers they make is up to you."
+  }
+
+  "{(game.board.wires.size - placed).with_noun("piece", "pieces")} to go."
+}

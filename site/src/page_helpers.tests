@@ -1,0 +1,61 @@
+// Ways to play as a person does, and to read back what's drawn.
+import test_tabs { BrowserTab, css, role, wait }
+
+pub fn piece(number: Int) -> Text { css("#piece-{number}") }
+
+pub fn cell(number: Int) -> Text { css(".cell.tint-{number - 1}") }
+
+pub fn remark(tab: BrowserTab) -> Text { tab.texts(css(".remark")).join("") }
+
+// The small digits that are lit under each position, such as "0268".
+pub fn candidates(tab: BrowserTab) -> List<Text> {
+  List.filled_by(tab.count(css(".place")), position => {
+    place = ".place:nth-of-type({position + 1})"
+    List
+      .filled_by(10, digit => "{digit}")
+      .filter(digit => tab.count(css("{place} .possible[data-digit='{digit}']")) == 1)
+      .join("")
+  })
+}
+
+// Points at the display. `x` and `y` are in bars from the top left joint of the first digit, and
+// the display is centered on a stage that's 1200 wide.
+pub fn point_on_display(tab: BrowserTab, x: F64, y: F64) {
+  left = 600.0 - 50.0 * F64(2 * tab.count(css(".place")) - 1)
+  tab.point_at(css("#stage"), left + 100.0 * x, 92.0 + 100.0 * y)
+}
+
+// Points at a piece's cell in a tray of up to five.
+pub fn point_in_tray(tab: BrowserTab, number: Int) {
+  x = 600.0 + 220.0 * (F64(number) - F64(tab.count(css(".cell")) + 1) / 2.0)
+  tab.point_at(css("#stage"), x, 626.0)
+}
+
+pub fn click_here(tab: BrowserTab) {
+  tab.pointer_down()
+  tab.pointer_up()
+}
+
+pub fn click_in_tray(tab: BrowserTab, number: Int) {
+  point_in_tray(tab, number)
+  click_here(tab)
+}
+
+// Drags a piece from the tray until its center is at this point of the display.
+pub fn drag_on(tab: BrowserTab, number: Int, x: F64, y: F64) {
+  point_in_tray(tab, number)
+  tab.pointer_down()
+  point_on_display(tab, x, y)
+  tab.pointer_up()
+  wait(500ms)
+}
+
+// Makes 3 + 4 = 7 in the first round.
+pub fn win_first_round(tab: BrowserTab) {
+  drag_on(tab, 1, 4.0, 1.0)
+  drag_on(tab, 2, 0.5, 0.5)
+  for _ in 0..3 { tab.click("Turn") }
+  drag_on(tab, 3, 0.5, 1.5)
+  tab.click("Turn")
+  drag_on(tab, 4, 2.5, 0.5)
+}

@@ -1,0 +1,167 @@
+// The drawing that the game is played on, and what the pointer does there.
+import extra/gestures
+import ../game/vector { Vector }
+import ../session { play }
+import ./layout { Layout, bar_length }
+import ./piece { Ghost, Piece }
+import ./scoreboard { Scoreboard }
+import ./tube { Haze }
+
+// How far above a finger a piece is carried, in half bars.
+const finger_rise = 2.2
+
+// A press that hasn't yet turned out to be a drag.
+data Press { piece: Int?, place: Vector }
+
+var is_upright = window_is_upright()
+var pointers = gestures.Pointers()
+var press: Press? = none
+
+// A piece sets this as a press bubbles up from it to the stage.
+var pressed_piece: Int? = none
+
+live layout = Layout(session.board, @is_upright)
+
+fn window_is_upright() -> Bool {
+  (width, height) = Window.size()
+  width < height
+}
+
+task follow_window {
+  loop {
+    await Window.wait_for(["resize"])
+    @is_upright = window_is_upright()
+  }
+}
+
+// A button that's let go in another window may never be reported.
+task let_go_on_leaving {
+  loop {
+    await Window.wait_for(["blur"])
+    interrupt()
+  }
+}
+
+fn on_grid(event: PointerEvent) -> Vector {
+  @layout.to_grid(Vector { x: event.x, y: event.y }.times(@layout.width / event.width))
+}
+
+// Only the latest pointer is followed, so a second finger interrupts the first.
+fn begin_press(event: PointerEvent) {
+  piece = @pressed_piece.take()
+  interrupt()
+  if event.button == 0 {
+    @pointers.press(event)
+    @press = Press { piece, place: on_grid(event) }
+  } else if event.button == 2 and piece is not none {
+    play(game => {
+      game.select(piece)
+      game.flip()
+    })
+  }
+}
+
+fn follow_pointer(event: PointerEvent) {
+  if @pointers.move(event) is none { return }
+  if @press.take() is some(start) and start.piece is some(piece) {
+    play(
+      game => game.pick_up(piece, start.place, rise: if event.touch { finger_rise } else { 0.0 })
+    )
+  }
+
+  place = on_grid(event)
+  play(game => game.drag_to(place))
+}
+
+fn end_press(event: PointerEvent) {
+  is_tap = @pointers.lift(event)
+  if @pointers.count() > 0 { return }
+  match @press.take() {
+    some(Press { piece: some(piece), .. }) if is_tap => play(game => game.tap_piece(piece))
+    some(tap) if is_tap => play(game => game.tap_stage(tap.place))
+    else => play(game => game.drop())
+  }
+}
+
+fn interrupt() {
+  @pointers = gestures.Pointers()
+  @press = none
+  play(game => game.cancel_drag())
+}
+
+pub view Stage() {
+  <div class="stage-area">
+    <div class="stage" style.--aspect={@layout.width / @layout.height()}>
+      <svg
+        id="stage"
+        class.won={session.is_won}
+        class.dragging={session.game.is_dragging()}
+        viewBox="0 0 {@layout.width} {@layout.height()}"
+        role="group"
+        aria-label="The display and its pieces"
+        on.pointerdown={begin_press(event)}
+        on.pointermove={follow_pointer(event)}
+        on.pointerup={end_press(event)}
+        on.pointercancel={interrupt()}
+        on.contextmenu={event.prevent_default()}
+      >
+        <Haze/>
+        <Scoreboard board={session.board} layout={@layout}/>
+        <Tray/>
+        <Pieces/>
+      </svg>
+    </div>
+  </div>
+}
+
+// The whole of a cell stands for the piece that's in it, which is kinder to fingers.
+view Tray() {
+  live side = @layout.tray_cell * 0.93
+
+  for piece in 0..session.board.wires.size {
+    home = @layout.home(piece)
+    is_filled = session.game.whereabouts(piece) is :in_tray
+    <rect
+      class="cell tint-{piece}"
+      class.filled={is_filled}
+      class.selected={is_filled and session.game.selected == piece}
+      x={home.x - @side / 2.0}
+      y={home.y - @side / 2.0}
+      width={@side}
+      height={@side}
+      rx="20"
+      on.pointerdown={if is_filled { @pressed_piece = piece }}
+    />
+  }
+}
+
+view Pieces() {
+  live landing = if session.game.is_dragging() { session.game.landing() } else { none }
+
+  if session.game.selected is some(piece) and @landing is some(spot) {
+    <Ghost index={piece} wire={session.board.wires[piece]} spot={spot} layout={@layout}/>
+  }
+  for piece, wire in session.board.wires key piece {
+    <Piece
+      index={piece}
+      wire={wire}
+      pose={session.game.pose(piece)}
+      whereabouts={session.game.whereabouts(piece)}
+      is_selected={session.game.selected == piece}
+      layout={@layout}
+      on.pointerdown={@pressed_piece = piece}
+    />
+  }
+
+  // A loose piece may lie under another, so it gets a handle that's above them all.
+  if session.game.selected is some(piece) and session.game.whereabouts(piece) is :loose(place) {
+    middle = @layout.to_stage(place)
+    <circle
+      class="handle tint-{piece}"
+      cx={middle.x}
+      cy={middle.y}
+      r={0.9 * bar_length}
+      on.pointerdown={@pressed_piece = piece}
+    />
+  }
+}
