@@ -1,15 +1,12 @@
-import ./game/host
 import ./session
-import ./views/controls { Controls }
+import ./views/controls { Controls, handle_key }
 import ./views/stage { Stage }
 
 view Page() {
-  live remark = host.remark(session.game)
-
-  <main class="studio dark">
+  <main class="studio dark" on.keydown={handle_key(event)}>
     <h2 class="demand">{session.board.question.demand}</h2>
     <Stage/>
-    <p class="remark tone-{@remark.tone.name}" role="status">{@remark.text}</p>
+    <p class="remark tone-{session.remark.tone.name}" role="status">{session.remark.text}</p>
     <Controls/>
   </main>
 }

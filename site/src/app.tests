@@ -1,12 +1,10 @@
 import test_tabs { css, open_blank_tab, open_tab, wait }
 import ./page_helpers {
-  candidates, click_here, click_in_tray, drag_on, point_in_tray, point_on_display, remark,
+  anything, candidates, click_here, click_in_tray, drag_on, point_in_tray, point_on_display, remark,
   win_first_round,
 }
 
 with test_tabs
-
-const anything = "0123456789"
 
 test "the first round shows an empty sum, and its pieces" {
   tab = open_tab("/")

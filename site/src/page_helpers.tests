@@ -1,9 +1,9 @@
 // Ways to play as a person does, and to read back what's drawn.
-import test_tabs { BrowserTab, css, role, wait }
+import test_tabs { BrowserTab, css, wait }
+
+pub const anything = "0123456789"
 
 pub fn piece(number: Int) -> Text { css("#piece-{number}") }
-
-pub fn cell(number: Int) -> Text { css(".cell.tint-{number - 1}") }
 
 pub fn remark(tab: BrowserTab) -> Text { tab.texts(css(".remark")).join("") }
 
@@ -16,6 +16,10 @@ pub fn candidates(tab: BrowserTab) -> List<Text> {
       .filter(digit => tab.count(css("{place} .possible[data-digit='{digit}']")) == 1)
       .join("")
   })
+}
+
+pub fn press_keys(tab: BrowserTab, keys: Str) {
+  for key in keys.words() { tab.press(key) }
 }
 
 // Points at the display. `x` and `y` are in bars from the top left joint of the first digit, and

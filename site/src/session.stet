@@ -1,5 +1,6 @@
 // The page's state.
 import ./game/game { Game }
+import ./game/host { Remark }
 import ./rules/board { Board }
 import ./rules/wire { Wire }
 
@@ -13,5 +14,23 @@ pub live board = @game.board
 pub live verdict = @board.verdict()
 pub live is_won = @verdict is :correct(_)
 
+// Something that the host says in place of the usual remark, until the next move.
+var aside: Remark? = none
+pub live remark = @aside else host.remark(@game)
+
 // Every move is made through this.
-pub fn play(move: fn(edit Game)) { move(edit @game) }
+pub fn play(move: fn(edit Game)) {
+  @aside = none
+  move(edit @game)
+}
+
+pub fn step(is_forward: Bool) {
+  var has_room = true
+  play(game => has_room = game.step(is_forward))
+  if not has_room { @aside = host.no_room }
+}
+
+pub fn step_piece(piece: Int) {
+  play(game => game.select(piece))
+  step(true)
+}

@@ -1,5 +1,6 @@
 // A round in play: the board, and the piece that the player has in hand. Places are on the grid of
 // rules/grid.stet, and a piece's place is that of its center.
+import extra/undo
 import ../rules/board { Board }
 import ../rules/grid { Pose, Spot, digit_pitch }
 import ../rules/spots { open_spots }
@@ -26,6 +27,7 @@ pub type Game {
   grip: Vector? = none,
   // The board as it was when the latest move ended.
   settled: Board,
+  history: undo.History<Board> = undo.History<Board>.new(),
 }
 
 pub fn Game.new(board: Board) -> Game {
@@ -112,6 +114,7 @@ pub fn Game.tap_piece(edit self, piece: Int) {
 // A tap on the display sends the selected piece there, unless that's already placed.
 pub fn Game.tap_stage(edit self, place: Vector) {
   piece = @selected else return
+  @cancel_drag()
   if @board.spots[piece] is not none or not @is_over_display(place) { return @select(none) }
   @aim = place
   @set_down()
@@ -141,6 +144,47 @@ pub fn Game.put_back(edit self) {
   @settle()
 }
 
+// Moves the selected piece to the next or the previous spot that it fits, as it's now turned.
+// Returns false if there's none.
+pub fn Game.step(edit self, is_forward: Bool) -> Bool {
+  piece = @selected else return false
+  @cancel_drag()
+  spots = open_spots(@board, piece, @pose(piece))
+  if spots.is_empty() { return false }
+  next = match spots.find_where(spot => @board.spots[piece] == spot) {
+    some(current) => (current + if is_forward { 1 } else { -1 }).floor_mod(spots.size)
+    none => if is_forward { 0 } else { spots.size - 1 }
+  }
+
+  _ = @board.place(piece, spots[next])
+  @aim = none
+  @settle()
+  true
+}
+
+// Returns every piece to the tray.
+pub fn Game.clear(edit self) {
+  @select(none)
+  for piece in 0..@board.wires.size { @lift(piece) }
+  @settle()
+}
+
+pub fn Game.can_undo(self) -> Bool { @history.can_undo() }
+
+pub fn Game.can_redo(self) -> Bool { @history.can_redo() }
+
+pub fn Game.undo(edit self) {
+  @select(none)
+  @history.undo(edit @settled)
+  @board = @settled
+}
+
+pub fn Game.redo(edit self) {
+  @select(none)
+  @history.redo(edit @settled)
+  @board = @settled
+}
+
 fn Game.lift(edit self, piece: Int) {
   @poses[piece] = @pose(piece)
   @board.lift(piece)
@@ -165,4 +209,7 @@ fn Game.is_over_display(self, place: Vector) -> Bool {
   -reach <= place.x <= right + reach and -reach <= place.y <= 4.0 + reach
 }
 
-fn Game.settle(edit self) { @settled = @board }
+// Ends a move. One that left the display as it was isn't worth undoing.
+fn Game.settle(edit self) {
+  if @board != @settled { @history.record(replace(edit @settled, @board)) }
+}

@@ -76,10 +76,115 @@ test "taps select a piece, turn it and place it" {
   expect game.board.lit_bars(0) == [:lower_right, :bottom] and game.selected is none
 }
 
+test "a tap on the display ends a drag" {
+  var game = new_game()
+  game.pick_up(0, place(1.0, 1.0))
+  game.tap_stage(place(0.0, 0.0))
+  expect not game.is_dragging() and game.board.spots[0] == at(0, 0)
+}
+
 test "a piece that's put back keeps its pose" {
   var game = new_game()
   game.drag(0, place(1.0, 1.0))
   game.flip()
   game.put_back()
   expect game.whereabouts(0) == :in_tray and game.pose(0).is_flipped
+}
+
+test "stepping visits each spot that a piece fits, and wraps round" {
+  var game = new_game()
+  game.drag(0, place(1.0, 3.0))
+  game.select(2)
+  var visited = List<Spot?>()
+  for is_forward in [true, true, true, true, false] {
+    expect game.step(is_forward)
+    visited.push(game.board.spots[2])
+  }
+
+  expect visited == [at(0, 0), at(2, 0), at(2, 1), at(0, 0), at(2, 1)]
+}
+
+test "a piece that fits nowhere doesn't step" {
+  var game = new_game()
+  game.select(1)
+  game.turn()
+  expect not game.step(true) and game.whereabouts(1) == :in_tray
+}
+
+test "a whole drag is one step to undo, and so is clearing the display" {
+  var game = new_game()
+  game.drag(0, place(1.0, 1.0))
+  game.drag(1, place(5.0, 2.0))
+  game.clear()
+  game.undo()
+  expect game.board.spots == [at(0, 0), at(2, 0), none]
+  game.undo()
+  game.undo()
+  expect game.board.placed_count() == 0 and not game.can_undo()
+  game.redo()
+  expect game.board.spots == [at(0, 0), none, none]
+}
+
+test "a move that changes nothing on the display isn't a step to undo" {
+  var game = new_game()
+  game.tap_piece(0)
+  game.turn()
+  game.drag(0, place(1.0, 9.0))
+  game.clear()
+  expect not game.can_undo()
+}
+
+type Piece = Int where 0 <= it <= 2
+type Across = Int where -2 <= it <= 8
+type Down = Int where -2 <= it <= 7
+
+type Move =
+  | tap(Piece)
+  | tap_stage(Across, Down)
+  | pick_up(Piece)
+  | drag_to(Across, Down)
+  | drop
+  | cancel
+  | turn
+  | flip
+  | step(Bool)
+  | put_back
+  | clear
+  | undo
+  | redo
+
+fn Game.make(edit self, move: Move) {
+  match move {
+    :tap(piece) => @tap_piece(piece)
+    :tap_stage(x, y) => @tap_stage(place(F64(x), F64(y)))
+    :pick_up(piece) => @pick_up(piece, place(1.0, 1.0))
+    :drag_to(x, y) => @drag_to(place(F64(x), F64(y)))
+    :drop => @drop()
+    :cancel => @cancel_drag()
+    :turn => @turn()
+    :flip => @flip()
+    :step(is_forward) => _ = @step(is_forward)
+    :put_back => @put_back()
+    :clear => @clear()
+    :undo => @undo()
+    :redo => @redo()
+  }
+}
+
+test "after any moves, no piece is stuck in the air, and undo leads back to the start" (
+  moves: List<Move>,
+) {
+  var game = new_game()
+  for move in moves {
+    game.make(move)
+    if game.is_dragging() {
+      expect game.whereabouts(game.selected else panic("nothing is held")) is :dragged(_)
+    } else {
+      expect game.board == game.settled
+    }
+  }
+
+  game.cancel_drag()
+  while game.can_undo() { game.undo() }
+  expect game.board.placed_count() == 0
 }

@@ -1,9 +1,13 @@
 // What the quiz's host has to say about the game.
 import ../rules/board { Board }
+import ../rules/digits { Bar }
+import ../rules/grid { Point, digit_pitch }
 import ./game { Game }
 
 pub type Tone = calm | warning | cheer
 pub data Remark { text: Text, tone: Tone = :calm }
+
+pub const no_room = warning("It doesn’t fit anywhere this way round. Turn it or flip it.")
 
 pub fn remark(game: Game) -> Remark {
   if game.misfit() is some(misfit) {
@@ -51,4 +55,28 @@ fn advice(game: Game) -> Text {
   }
 
   "{(game.board.wires.size - placed).with_noun("piece", "pieces")} to go."
+}
+
+// A piece's name for a screen reader, such as "Piece 2: right, down. On digit 1 top, digit 1 upper
+// right."
+pub fn describe_piece(game: Game, piece: Int) -> Text {
+  wire = game.board.wires[piece]
+  strokes = wire.strokes.map(stroke => {
+    heading = stroke.heading.posed(game.pose(piece))
+    if stroke.is_link { "link {heading.name}" } else { heading.name }
+  })
+
+  "Piece {piece + 1}: {strokes.join(", ")}. {describe_place(game, piece)}."
+}
+
+fn describe_place(game: Game, piece: Int) -> Text {
+  spot = game.board.spots[piece] else return "Not placed"
+  bars = game.board.wires[piece].bars.map(bar => spot.apply(bar))
+  "On " + bars.map(describe_bar).join(", ")
+}
+
+fn describe_bar(point: Point) -> Text {
+  bar = Bar.all.first_where(it => it.x == point.x % digit_pitch and it.y == point.y)
+    else panic("a placed piece is on bars")
+  "digit {point.x / digit_pitch + 1} {bar.name.replace("_", " ")}"
 }

@@ -1,5 +1,5 @@
 // The shape of a piece: one unbranched wire, bent at right angles.
-import ./grid { Point }
+import ./grid { Point, Pose }
 
 pub table Heading | letter: u8 | dx: Int | dy: Int {
   up              | 'U'        | 0       | -1
@@ -53,4 +53,11 @@ pub fn Wire.parse(letters: Str) -> Wire? {
 // The point that's half a bar away.
 pub fn Heading.step_from(self, point: Point) -> Point {
   Point { x: point.x + @dx, y: point.y + @dy }
+}
+
+// The way that this heads once its wire is in the pose.
+pub fn Heading.posed(self, pose: Pose) -> Heading {
+  step = pose.apply(Point { x: @dx, y: @dy })
+  Heading.all.first_where(it => it.dx == step.x and it.dy == step.y)
+    else panic("a pose keeps to the grid")
 }

@@ -1,18 +1,33 @@
-// The buttons under the stage.
+// The commands, with their buttons and their keys.
 import icons { Drawing, Icon }
+import widgets/shortcuts { Keys }
 import ../session { play }
 
-table Command | label: Str | icon: Drawing {
-  turn        | "Turn"     | icons.rotate_cw
-  flip        | "Flip"     | icons.flip_horizontal_2
-  put_back    | "Put back" | icons.arrow_down_to_line
+table Command   | label: Str                  | keys: Keys    | icon: Drawing? {
+  turn          | "Turn"                      | "r"           | icons.rotate_cw
+  flip          | "Flip"                      | "f"           | icons.flip_horizontal_2
+  next_spot     | "Move to the next spot"     | "right"       | none
+  previous_spot | "Move to the previous spot" | "left"        | none
+  put_back      | "Put back"                  | "backspace"   | icons.arrow_down_to_line
+  let_go        | "Let go"                    | "escape"      | none
+  undo          | "Undo"                      | "mod+z"       | icons.undo_2
+  redo          | "Redo"                      | "mod+shift+z" | icons.redo_2
+  clear         | "Clear"                     | "c"           | icons.eraser
 }
+
+const all_shortcuts =
+  Command.all.map(id => shortcuts.Command { id, label: id.label, keys: id.keys })
+
+var listener = shortcuts.Listener()
 
 fn is_available(command: Command) -> Bool {
   game = session.game
   match command {
-    :turn | :flip => game.selected is not none
+    :turn | :flip | :next_spot | :previous_spot | :let_go => game.selected is not none
     :put_back => game.selected is some(piece) and game.whereabouts(piece) is not :in_tray
+    :undo => game.can_undo()
+    :redo => game.can_redo()
+    :clear => game.board.placed_count() > 0
   }
 }
 
@@ -20,7 +35,25 @@ fn run(command: Command) {
   match command {
     :turn => play(game => game.turn())
     :flip => play(game => game.flip())
+    :next_spot => session.step(true)
+    :previous_spot => session.step(false)
     :put_back => play(game => game.put_back())
+    :let_go => play(game => game.select(none))
+    :undo => play(game => game.undo())
+    :redo => play(game => game.redo())
+    :clear => play(game => game.clear())
+  }
+}
+
+// The number keys select the pieces, in their order in the tray.
+pub fn handle_key(event: KeyEvent) {
+  if shortcuts.keys_of(event) is some(keys) and keys.parse_digits(10) is some(number) {
+    if not (1 <= number <= session.board.wires.size) { return }
+    play(game => game.select(number - 1))
+    Window.focus("piece-{number}")
+  } else if @listener.press(event, all_shortcuts.filter(it => is_available(it.id)))
+      is some(command) {
+    run(command)
   }
 }
 
@@ -29,12 +62,15 @@ pub view Controls() {
     <div role="group" aria-label="The selected piece">
       for command in [Command.turn, :flip, :put_back] { <Control command={command}/> }
     </div>
+    <div role="group" aria-label="The whole display">
+      for command in [Command.undo, :redo, :clear] { <Control command={command}/> }
+    </div>
   </div>
 }
 
 view Control(command: Command) {
   <button disabled={not is_available(command)} on.click={run(command)}>
-    <Icon name={command.icon}/>
+    if command.icon is some(icon) { <Icon name={icon}/> }
     {command.label}
   </button>
 }

@@ -1,5 +1,6 @@
 // The drawing that the game is played on, and what the pointer does there.
 import extra/gestures
+import ../game/host { describe_piece }
 import ../game/vector { Vector }
 import ../session { play }
 import ./layout { Layout, bar_length }
@@ -135,6 +136,8 @@ view Tray() {
   }
 }
 
+// Tab selects each piece in turn. A press gives it the focus too, but there selecting is up to the
+// tap or the drag that follows.
 view Pieces() {
   live landing = if session.game.is_dragging() { session.game.landing() } else { none }
 
@@ -149,7 +152,13 @@ view Pieces() {
       whereabouts={session.game.whereabouts(piece)}
       is_selected={session.game.selected == piece}
       layout={@layout}
+      role="button"
+      tabindex="0"
+      aria-label={describe_piece(session.game, piece)}
       on.pointerdown={@pressed_piece = piece}
+      on.focus={if @press is none { play(game => game.select(piece)) }}
+      on.keydown.enter={session.step_piece(piece)}
+      on.keydown.space.prevent={session.step_piece(piece)}
     />
   }
 

@@ -1,0 +1,71 @@
+import test_tabs { css, open_tab }
+import ../page_helpers {
+  anything, candidates, piece, point_in_tray, point_on_display, press_keys, remark,
+}
+
+with test_tabs
+
+test "a round can be won from the keyboard" {
+  tab = open_tab("/")
+  press_keys(tab, "1 left 2 r r r right 3 r right right 4 right")
+  expect remark(tab) == "3 + 4 = 7 is correct!"
+}
+
+test "the focus selects a piece, Enter places it, and its name says where it is" {
+  tab = open_tab("/")
+  tab.focus(piece(1))
+  tab.press("f")
+  expect tab.name_of(piece(1)) == "Piece 1: up, up, link left, left, down, down. Not placed."
+  tab.press_in(piece(3), "enter")
+  expect tab.name_of(piece(3)) == "Piece 3: right, down. On digit 1 top, digit 1 upper right."
+  tab.press("space")
+  expect candidates(tab) == ["345689", anything, anything]
+  tab.press("backspace")
+  expect candidates(tab) == [anything, anything, anything]
+}
+
+test "the host says when a piece fits nowhere, until the next move" {
+  tab = open_tab("/")
+  press_keys(tab, "1 r right")
+  expect remark(tab) == "It doesn’t fit anywhere this way round. Turn it or flip it."
+  press_keys(tab, "r right")
+  expect remark(tab) == "3 pieces to go."
+}
+
+test "keys do nothing while there's no such piece" {
+  tab = open_tab("/")
+  press_keys(tab, "5 0 ctrl+1 r f right backspace c ctrl+z")
+  expect tab.count(css(".selected")) == 0 and candidates(tab) == [anything, anything, anything]
+}
+
+test "Clear can be undone, and redone" {
+  tab = open_tab("/")
+  expect tab.is_disabled("Undo") and tab.is_disabled("Redo") and tab.is_disabled("Clear")
+  press_keys(tab, "4 right 3 left")
+  tab.click("Clear")
+  expect candidates(tab) == [anything, anything, anything]
+  tab.click("Undo")
+  expect candidates(tab) == ["45689", anything, "345689"]
+  tab.press("ctrl+z")
+  expect candidates(tab) == ["45689", anything, anything]
+  tab.click("Redo")
+  expect candidates(tab) == ["45689", anything, "345689"]
+}
+
+test "a key turns a piece in the middle of a drag, and Escape gives the drag up" {
+  tab = open_tab("/")
+  point_in_tray(tab, 3)
+  tab.pointer_down()
+  point_on_display(tab, 0.5, 1.5)
+  press_keys(tab, "r r")
+  tab.pointer_up()
+  expect candidates(tab) == ["0268", anything, anything]
+
+  point_in_tray(tab, 4)
+  tab.pointer_down()
+  point_on_display(tab, 2.5, 1.5)
+  tab.press("escape")
+  point_on_display(tab, 4.5, 1.5)
+  tab.pointer_up()
+  expect candidates(tab) == ["0268", anything, anything]
+}
