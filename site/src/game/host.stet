@@ -1,7 +1,6 @@
 // What the quiz's host has to say about the game.
 import ../rules/board { Board }
-import ../rules/digits { Bar }
-import ../rules/grid { Point, digit_pitch }
+import ../rules/grid { Point, bar_at }
 import ./game { Game }
 
 pub type Tone = calm | warning | cheer
@@ -76,7 +75,6 @@ fn describe_place(game: Game, piece: Int) -> Text {
 }
 
 fn describe_bar(point: Point) -> Text {
-  bar = Bar.all.first_where(it => it.x == point.x % digit_pitch and it.y == point.y)
-    else panic("a placed piece is on bars")
-  "digit {point.x / digit_pitch + 1} {bar.name.replace("_", " ")}"
+  (position, bar) = bar_at(point)
+  "digit {position + 1} {bar.name.replace("_", " ")}"
 }

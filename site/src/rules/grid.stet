@@ -18,6 +18,14 @@ pub fn bar_point(position: Position, bar: Bar) -> Point {
   Point { x: position * digit_pitch + bar.x, y: bar.y }
 }
 
+// The reverse of `bar_point`, for a point that's known to be on a bar.
+pub fn bar_at(point: Point) -> (Position, Bar) {
+  claim bar_point(result.0, result.1) == point
+
+  position = Position(point.x / digit_pitch)
+  (position, Bar.all.first_where(bar => bar_point(position, bar) == point) else panic("not a bar"))
+}
+
 // Whether this is the middle of one of the display's bars.
 pub fn is_bar(point: Point, digit_count: DigitCount) -> Bool {
   claim result

@@ -2,12 +2,12 @@
 import ./digits { Digit }
 import ./grid { DigitCount }
 
-pub table Relation | sign: Str | spoken: Str {
-  rising           | "<"       | "is less than"
-  sum              | "+"       | "plus"
-  difference       | "−"       | "minus"
-  product          | "×"       | "times"
-  quotient         | "÷"       | "divided by"
+pub table Relation | sign: Str {
+  rising           | "<"
+  sum              | "+"
+  difference       | "−"
+  product          | "×"
+  quotient         | "÷"
 }
 
 // `widths` gives the number of digits in each number. In an equation, the last one is the result.
@@ -55,13 +55,20 @@ pub fn Question.is_true(self, digits: [Digit]) -> Bool {
   require digits.size == @digit_count()
   claim result == reads_true(self, digits)
 
-  (a, b, c) = (@number(digits, 0), @number(digits, 1), @number(digits, @widths.size - 1))
+  if @relation == :rising { return @is_rising(digits) }
+  @left_side(digits) == @number(digits, @widths.size - 1)
+}
+
+// What the left side of an equation comes to, if that's a whole number. It reads only the digits
+// before the equals sign.
+pub fn Question.left_side(self, digits: [Digit]) -> Int? {
+  (a, b) = (@number(digits, 0), @number(digits, 1))
   match @relation {
-    :rising => @is_rising(digits)
-    :sum => a + b + (if @widths.size == 4 { @number(digits, 2) } else { 0 }) == c
-    :difference => a - b == c
-    :product => a * b == c
-    :quotient => b != 0 and a == b * c
+    :rising => none
+    :sum => a + b + (if @widths.size == 4 { @number(digits, 2) } else { 0 })
+    :difference => a - b
+    :product => a * b
+    :quotient => if b != 0 and a % b == 0 { a / b } else { none }
   }
 }
 
