@@ -88,6 +88,14 @@ fn Question.number(self, digits: [Digit], index: Int) -> Int {
   if @widths[index] == 1 { digits[first] } else { 10 * digits[first] + digits[first + 1] }
 }
 
+pub fn Question.has_sign_after(self, position: Int) -> Bool {
+  for index in 1..@widths.size {
+    if @start(index) == position + 1 { return true }
+  }
+
+  false
+}
+
 // The sign that stands before a number other than the first.
 pub fn Question.sign_before(self, index: Int) -> Str {
   if @relation != :rising and index == @widths.size - 1 { "=" } else { @relation.sign }

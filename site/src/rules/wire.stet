@@ -28,7 +28,7 @@ pub fn Wire.bend(strokes: [Stroke]) -> Wire? {
   var joints: List<Point> = [end], bars = List<Point>(), links = List<Point>()
   for stroke in strokes {
     middle = stroke.heading.step_from(end)
-    end = stroke.heading.step_from(middle)
+    end = stroke.heading.cross_from(end)
     joints.push(end)
     if bars.has(middle) { return none }
     if stroke.is_link { links.push(middle) } else { bars.push(middle) }
@@ -54,6 +54,9 @@ pub fn Wire.parse(letters: Str) -> Wire? {
 pub fn Heading.step_from(self, point: Point) -> Point {
   Point { x: point.x + @dx, y: point.y + @dy }
 }
+
+// The joint that's a whole bar away.
+pub fn Heading.cross_from(self, joint: Point) -> Point { @step_from(@step_from(joint)) }
 
 // The way that this heads once its wire is in the pose.
 pub fn Heading.posed(self, pose: Pose) -> Heading {
