@@ -2,5 +2,6 @@
 @import "./styles/studio.css";
 @import "./styles/scoreboard.css";
 @import "./styles/pieces.css";
+@import "./styles/answers.css";
 
 @palette { color: #ffc247 }

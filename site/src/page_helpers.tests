@@ -3,6 +3,9 @@ import test_tabs { BrowserTab, css, wait }
 
 pub const anything = "0123456789"
 
+// These make 3 + 4 = 7.
+pub const first_round_keys = "1 left 2 r r r right 3 r right right 4 right"
+
 pub fn piece(number: Int) -> Text { css("#piece-{number}") }
 
 pub fn remark(tab: BrowserTab) -> Text { tab.texts(css(".remark")).join("") }

@@ -1,27 +1,50 @@
-// The page's state.
+// The page's state: the round in play, and what's saved.
+import router
+import storage
 import ./game/game { Game }
 import ./game/host { Remark }
-import ./rules/board { Board }
-import ./rules/wire { Wire }
+import ./game/progress { Progress }
+import ./game/rounds { Round, RoundNumber }
 
-const first_board =
-  Board(:small_sum, ["UUrRDD", "DRU", "RD", "DR"].filter_map(word => Wire.parse(word)))
+live saved = storage.slot("progress", Progress {})
+pub live progress = @saved.value
 
-pub var game = Game(first_board)
+// The address names the round, so that one can be bookmarked or sent to a friend.
+live addressed: RoundNumber? = RoundNumber.of((router.query("round") else "").to_int() else 0)
+
+pub var round = Round(@addressed else @progress.latest_round)
+pub var game = Game(@progress.board(@round))
 
 // These change far less often than the game does during a drag.
 pub live board = @game.board
-pub live verdict = @board.verdict()
-pub live is_won = @verdict is :correct(_)
+pub live is_won = @board.verdict() is :correct(_)
+pub live record = @progress.record(@round.number)
 
 // Something that the host says in place of the usual remark, until the next move.
 var aside: Remark? = none
 pub live remark = @aside else host.remark(@game)
 
+pub fn address_of(number: RoundNumber) -> Href { "?round={number}" }
+
+task follow_address {
+  restart on @addressed
+
+  number = @addressed else return router.replace(address_of(@round.number))
+  @saved.change(it => it.latest_round = number)
+  if number == @round.number { return }
+  @round = Round(number)
+  @game = Game(@progress.board(@round))
+  @aside = none
+}
+
 // Every move is made through this.
 pub fn play(move: fn(edit Game)) {
+  before = copy @game.settled
   @aside = none
   move(edit @game)
+  if @game.settled == before { return }
+  (this_round, after) = (@round, @game.settled)
+  @saved.change(it => it.note(this_round, after))
 }
 
 pub fn step(is_forward: Bool) {

@@ -26,7 +26,7 @@ pub type Game {
   // During a drag, this goes from the pointer to the piece.
   grip: Vector? = none,
   // The board as it was when the latest move ended.
-  settled: Board,
+  pub readonly settled: Board,
   history: undo.History<Board> = undo.History<Board>.new(),
 }
 

@@ -1,13 +1,14 @@
 import test_tabs { css, open_tab }
 import ../page_helpers {
-  anything, candidates, piece, point_in_tray, point_on_display, press_keys, remark,
+  anything, candidates, first_round_keys, piece, point_in_tray, point_on_display, press_keys,
+  remark,
 }
 
 with test_tabs
 
 test "a round can be won from the keyboard" {
   tab = open_tab("/")
-  press_keys(tab, "1 left 2 r r r right 3 r right right 4 right")
+  press_keys(tab, first_round_keys)
   expect remark(tab) == "3 + 4 = 7 is correct!"
 }
 

@@ -3,6 +3,7 @@ import extra/gestures
 import ../game/host { describe_piece }
 import ../game/vector { Vector }
 import ../session { play }
+import ./answers { Applause }
 import ./layout { Layout, bar_length }
 import ./piece { Ghost, Piece }
 import ./scoreboard { Scoreboard }
@@ -109,8 +110,13 @@ pub view Stage() {
         <Haze/>
         <Scoreboard board={session.board} layout={@layout}/>
         <Tray/>
-        <Pieces/>
+        <Pieces key={session.round.number}/>
       </svg>
+      if session.is_won {
+        <div class="over-tray" style.top="{100.0 * @layout.tray_top() / @layout.height()}%">
+          <Applause/>
+        </div>
+      }
     </div>
   </div>
 }

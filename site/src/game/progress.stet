@@ -1,0 +1,40 @@
+// What the browser keeps between visits.
+import json { Json }
+import ../rules/board { Board }
+import ../rules/grid { Spot }
+import ./rounds { Round, RoundNumber }
+
+// `found` has the answers as they're written, in the order that they were found.
+pub data Record is Json {
+  spots: List<Spot?> = [],
+  found: List<Text> = [],
+  has_found_all: Bool = false,
+}
+
+pub data Progress is Json {
+  latest_round: RoundNumber = 1,
+  records: Map<RoundNumber, Record> = Map(),
+}
+
+pub fn Progress.record(self, number: RoundNumber) -> Record { @records.get(number) else Record {} }
+
+// Keeps the board, and its answer if it has a new one.
+pub fn Progress.note(edit self, round: Round, board: Board) {
+  edit record = @records.get_or_insert(round.number, Record {})
+  record.spots = board.spots
+  :correct(digits) = board.verdict() else return
+  answer = board.question.write(digits)
+  if not record.found.has(answer) { record.found.push(answer) }
+  record.has_found_all = round.answers.all(it => record.found.has(it))
+}
+
+// The board as it was left. Saved spots are placed by the rules like any others, so those that
+// were damaged are left in the tray.
+pub fn Progress.board(self, round: Round) -> Board {
+  var board = round.empty_board
+  for piece, saved in @record(round.number).spots {
+    if piece < board.wires.size and saved is some(spot) { _ = board.place(piece, spot) }
+  }
+
+  board
+}

@@ -1,0 +1,80 @@
+import test_tabs { css, open_blank_tab, open_tab }
+import ./page_helpers { anything, candidates, first_round_keys, press_keys, remark }
+
+with test_tabs
+
+// In the second round, these make 1 < 3.
+const one_below_three = "1 f right 2 r r right 3 r r right"
+
+test "winning shows the answer, and leads on to the next round" {
+  tab = open_tab("/")
+  expect tab.address() == "/?round=1" and tab.is_visible("0 of 2 answers found")
+  expect tab.texts(css(".answers li")) == ["?", "?"]
+  press_keys(tab, first_round_keys)
+  expect tab.texts(css(".answers li")) == ["3 + 4 = 7", "?"]
+  expect tab.is_visible("The same pieces can make 1 more true statement.")
+
+  tab.click("On to round 2")
+  expect tab.title() == "Round 2 · Bent Wire Arithmetic"
+  expect tab.is_visible("Make two numbers in rising order") and tab.texts(css(".sign")) == ["<"]
+  expect candidates(tab) == [anything, anything] and tab.is_disabled("Undo")
+  tab.back()
+  expect remark(tab) == "3 + 4 = 7 is correct!"
+}
+
+test "any true statement is accepted, and each is counted once" {
+  tab = open_tab("/?round=2")
+  press_keys(tab, one_below_three)
+  expect tab.texts(css(".answers li")) == ["1 < 3", "?", "?"]
+  expect tab.is_visible("The same pieces can make 2 more true statements.")
+  press_keys(tab, "ctrl+z ctrl+shift+z")
+  expect tab.is_visible("1 of 3 answers found")
+  press_keys(tab, "3 f")
+  expect tab.texts(css(".answers li")) == ["1 < 3", "1 < 2", "?"]
+  tab.click("Find another")
+  expect candidates(tab) == [anything, anything] and tab.is_visible("2 of 3 answers found")
+}
+
+test "there's no other to find once every answer is in" {
+  tab = open_tab("/?round=2")
+  press_keys(tab, one_below_three + " f")
+  expect tab.is_visible("Find another")
+  press_keys(tab, "f 2 f")
+  expect tab.texts(css(".answers li")) == ["1 < 3", "1 < 2", "1 < 5"]
+  expect tab.is_visible("You’ve found every answer that these pieces have.")
+  expect not tab.is_visible("Find another")
+}
+
+test "a later visit finds the same round, as it was left" {
+  tab = open_tab("/?round=3")
+  press_keys(tab, "1 right")
+  tab.visit("/")
+  expect tab.address() == "/?round=3"
+  expect candidates(tab) == ["45689", anything, anything]
+}
+
+test "an address that names no round gets the first" {
+  for query in ["0", "-3", "10000", "abc", ""] {
+    tab = open_tab("/?round={query}")
+    expect tab.address() == "/?round=1"
+  }
+}
+
+test "two tabs keep each other's answers" {
+  (one, other) = (open_tab("/?round=2"), open_tab("/?round=1"))
+  press_keys(one, one_below_three)
+  press_keys(other, first_round_keys)
+  one.visit("/?round=1")
+  other.visit("/?round=2")
+  expect one.texts(css(".found")) == ["3 + 4 = 7"] and other.texts(css(".found")) == ["1 < 3"]
+}
+
+test "the game can be played though what's saved is damaged, or nothing can be saved" {
+  tab = open_blank_tab()
+  tab.store(:local, "progress", `{"latest_round": "soon"`)
+  tab.set_storage_full(true)
+  tab.visit("/")
+  press_keys(tab, first_round_keys)
+  expect remark(tab) == "3 + 4 = 7 is correct!"
+  expect tab.texts(css(".answers li")) == ["3 + 4 = 7", "?"]
+}
