@@ -5,6 +5,7 @@ import ./game/game { Game }
 import ./game/host { Remark }
 import ./game/progress { Progress }
 import ./game/rounds { Round, RoundNumber }
+import ./rules/hints
 
 live saved = storage.slot("progress", Progress {})
 pub live progress = @saved.value
@@ -45,6 +46,14 @@ pub fn play(move: fn(edit Game)) {
   if @game.settled == before { return }
   (this_round, after) = (@round, @game.settled)
   @saved.change(it => it.note(this_round, after))
+}
+
+pub fn give_hint() {
+  play(game => game.cancel_drag())
+  wanted = @record.wanted(@round)
+  hint = hints.hint(@board, wanted) else return
+  play(game => game.follow(hint.advice))
+  if not @is_won { @aside = host.on_hint(hint.advice, wanted != @round.answers) }
 }
 
 pub fn step(is_forward: Bool) {

@@ -78,3 +78,25 @@ test "the game can be played though what's saved is damaged, or nothing can be s
   expect remark(tab) == "3 + 4 = 7 is correct!"
   expect tab.texts(css(".answers li")) == ["3 + 4 = 7", "?"]
 }
+
+test "hints put right a wrong start, and then win the round" {
+  tab = open_tab("/?round=3")
+  press_keys(tab, "4 r right")
+  expect tab.count(css(".piece.placed")) == 1
+  tab.click("Hint")
+  expect remark(tab) == "No answer has the pieces like that, so I’ve taken one off."
+  expect tab.count(css(".piece.placed")) == 0
+  tab.click("Hint")
+  expect remark(tab) == "Try that one there. You’re on the way to an answer."
+  press_keys(tab, "h h h")
+  expect remark(tab) == "3 − 1 = 2 is correct!" and tab.is_disabled("Hint")
+  expect tab.is_visible("That’s the only answer that these pieces have.")
+}
+
+test "hints lead to an answer that hasn't been found" {
+  tab = open_tab("/")
+  press_keys(tab, "h h h h c h")
+  expect remark(tab) == "Try that one there. You’re on the way to a new answer."
+  press_keys(tab, "h h h")
+  expect tab.texts(css(".answers li")) == ["1 + 7 = 8", "3 + 4 = 7"]
+}

@@ -3,6 +3,7 @@
 import extra/undo
 import ../rules/board { Board }
 import ../rules/grid { Pose, Spot, digit_pitch }
+import ../rules/hints { Advice }
 import ../rules/spots { open_spots }
 import ../rules/wire { Wire }
 import ./vector { Vector, bounds }
@@ -160,6 +161,23 @@ pub fn Game.step(edit self, is_forward: Bool) -> Bool {
   @aim = none
   @settle()
   true
+}
+
+// The piece is left selected, so that the player can see which one it was.
+pub fn Game.follow(edit self, advice: Advice) {
+  @select(none)
+  match advice {
+    :place(piece, spot) => {
+      @select(piece)
+      _ = @board.place(piece, spot)
+    }
+    :take_off(piece) => {
+      @select(piece)
+      @lift(piece)
+    }
+  }
+
+  @settle()
 }
 
 // Returns every piece to the tray.

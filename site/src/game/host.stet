@@ -1,12 +1,27 @@
 // What the quiz's host has to say about the game.
 import ../rules/board { Board }
 import ../rules/grid { Point, bar_at }
+import ../rules/hints { Advice }
 import ./game { Game }
 
 pub type Tone = calm | warning | cheer
 pub data Remark { text: Text, tone: Tone = :calm }
 
 pub const no_room = warning("It doesn’t fit anywhere this way round. Turn it or flip it.")
+
+// `is_after_new` says that answers which have been found were left out of account.
+pub fn on_hint(advice: Advice, is_after_new: Bool) -> Remark {
+  (an_answer, no_answer) = if is_after_new {
+    ("a new answer", "No new answer")
+  } else {
+    ("an answer", "No answer")
+  }
+
+  match advice {
+    :place(_, _) => Remark { text: "Try that one there. You’re on the way to {an_answer}." }
+    :take_off(_) => Remark { text: "{no_answer} has the pieces like that, so I’ve taken one off." }
+  }
+}
 
 pub fn remark(game: Game) -> Remark {
   if game.misfit() is some(misfit) {

@@ -1,6 +1,7 @@
 // What the browser keeps between visits.
 import json { Json }
 import ../rules/board { Board }
+import ../rules/digits { Digit }
 import ../rules/grid { Spot }
 import ./rounds { Round, RoundNumber }
 
@@ -9,6 +10,16 @@ pub data Record is Json {
   spots: List<Spot?> = [],
   found: List<Text> = [],
   has_found_all: Bool = false,
+}
+
+pub fn Record.unfound(self, round: Round) -> List<List<Digit>> {
+  round.answers.filter(answer => not @found.has(round.write(answer)))
+}
+
+// Hints lead to a new answer, for as long as there is one.
+pub fn Record.wanted(self, round: Round) -> List<List<Digit>> {
+  unfound = @unfound(round)
+  if unfound.is_empty() { round.answers } else { unfound }
 }
 
 pub data Progress is Json {
@@ -25,7 +36,7 @@ pub fn Progress.note(edit self, round: Round, board: Board) {
   :correct(digits) = board.verdict() else return
   answer = board.question.write(digits)
   if not record.found.has(answer) { record.found.push(answer) }
-  record.has_found_all = round.answers.all(it => record.found.has(it))
+  record.has_found_all = record.unfound(round).is_empty()
 }
 
 // The board as it was left. Saved spots are placed by the rules like any others, so those that

@@ -1,6 +1,7 @@
 // The show: fifteen chosen rounds, and then encores that are cut to order.
 import ../rules/board { Board }
 import ../rules/cutter
+import ../rules/digits { Digit }
 import ../rules/question { Question }
 import ../rules/solver
 import ../rules/wire { Wire }
@@ -35,8 +36,8 @@ const encore_questions: List<Question> = [
   :division, :long_sum, :small_sum, :triple_sum, :five_rising, :long_product, :long_take_away,
 ]
 
-// `answers` has every true statement that the pieces can make, as it's written.
-pub data Round { number: RoundNumber, empty_board: Board, answers: List<Text> }
+// `answers` has every true statement that the pieces can make.
+pub data Round { number: RoundNumber, empty_board: Board, answers: List<List<Digit>> }
 
 pub fn Round.new(number: RoundNumber) -> Round {
   question = question_of(number)
@@ -45,9 +46,10 @@ pub fn Round.new(number: RoundNumber) -> Round {
     none => cutter.make_puzzle(question, number)
   }
 
-  answers = solver.answers(empty_board).map(digits => question.write(digits))
-  Round { number, empty_board, answers }
+  Round { number, empty_board, answers: solver.answers(empty_board) }
 }
+
+pub fn Round.write(self, answer: [Digit]) -> Text { @empty_board.question.write(answer) }
 
 fn parse_wire(word: Str) -> Wire { Wire.parse(word) else panic("a script has a bad wire") }
 

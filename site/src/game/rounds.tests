@@ -1,5 +1,7 @@
+fn answers_of(round: Round) -> Text { round.answers.map(it => round.write(it)).join(", ") }
+
 test "the show's rounds have these answers" {
-  expect List.filled_by(show_length, index => Round(index + 1).answers.join(", ")) == [
+  expect List.filled_by(show_length, index => answers_of(Round(index + 1))) == [
     "1 + 7 = 8, 3 + 4 = 7",
     "1 < 2, 1 < 3, 1 < 5",
     "3 − 1 = 2",

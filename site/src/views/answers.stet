@@ -3,8 +3,8 @@ import icons { Icon }
 import ../game/rounds
 import ../session { play }
 
-live found = session.record.found.filter(answer => session.round.answers.has(answer))
-live left_count = session.round.answers.count(answer => not @found.has(answer))
+live found = session.record.found
+live left_count = session.record.unfound(session.round).size
 
 // Those that haven't been found are shown face down.
 pub view Answers() {

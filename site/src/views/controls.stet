@@ -5,7 +5,7 @@ import ../session { play }
 
 table Command   | label: Str                  | keys: Keys    | icon: Drawing? {
   turn          | "Turn"                      | "r"           | icons.rotate_cw
-  flip          | "Flip"                      | "f"           | icons.flip_horizontal_2
+  flip          | "Flip"                      | "f"           | icons.flip_horizontal
   next_spot     | "Move to the next spot"     | "right"       | none
   previous_spot | "Move to the previous spot" | "left"        | none
   put_back      | "Put back"                  | "backspace"   | icons.arrow_down_to_line
@@ -13,6 +13,7 @@ table Command   | label: Str                  | keys: Keys    | icon: Drawing? {
   undo          | "Undo"                      | "mod+z"       | icons.undo_2
   redo          | "Redo"                      | "mod+shift+z" | icons.redo_2
   clear         | "Clear"                     | "c"           | icons.eraser
+  hint          | "Hint"                      | "h"           | icons.lightbulb
 }
 
 const all_shortcuts =
@@ -28,6 +29,7 @@ fn is_available(command: Command) -> Bool {
     :undo => game.can_undo()
     :redo => game.can_redo()
     :clear => game.board.placed_count() > 0
+    :hint => not session.is_won
   }
 }
 
@@ -42,6 +44,7 @@ fn run(command: Command) {
     :undo => play(game => game.undo())
     :redo => play(game => game.redo())
     :clear => play(game => game.clear())
+    :hint => session.give_hint()
   }
 }
 
@@ -63,7 +66,7 @@ pub view Controls() {
       for command in [Command.turn, :flip, :put_back] { <Control command={command}/> }
     </div>
     <div role="group" aria-label="The whole display">
-      for command in [Command.undo, :redo, :clear] { <Control command={command}/> }
+      for command in [Command.undo, :redo, :clear, :hint] { <Control command={command}/> }
     </div>
   </div>
 }
