@@ -3,5 +3,7 @@
 @import "./styles/scoreboard.css";
 @import "./styles/pieces.css";
 @import "./styles/answers.css";
+@import "./styles/top_bar.css";
+@import "./styles/panels.css";
 
 @palette { color: #ffc247 }

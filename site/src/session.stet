@@ -52,6 +52,8 @@ pub fn give_hint() {
   play(game => game.cancel_drag())
   wanted = @record.wanted(@round)
   hint = hints.hint(@board, wanted) else return
+  this_round = @round
+  @saved.change(it => it.note_hint(this_round, hint.toward))
   play(game => game.follow(hint.advice))
   if not @is_won { @aside = host.on_hint(hint.advice, wanted != @round.answers) }
 }

@@ -50,7 +50,7 @@
 .applause {
   display: grid;
   justify-items: center;
-  gap: 10px;
+  gap: 8px;
   text-align: center;
   animation: rise 0.5s 0.25s backwards;
 }
@@ -70,10 +70,46 @@
   font-size: 1rem;
 }
 
+.star { color: #7c6cb0; }
+.star.earned { color: var(--gold); fill: var(--gold); }
+.stars { display: inline-flex; gap: 1px; }
+
+.star-list {
+  display: flex;
+  margin: 0;
+  padding: 0;
+  color: var(--lilac);
+  font-size: 0.8rem;
+  list-style: none;
+}
+
+.star-list li {
+  display: grid;
+  justify-items: center;
+  width: 6.4em;
+  margin: 0;
+  white-space: nowrap;
+}
+
+.star-list li.earned { color: var(--gold); }
+.star-list .star { width: 40px; height: 40px; stroke-width: 1.4; }
+
+.star-list .star.earned {
+  filter: drop-shadow(0 0 10px #ffb52e99);
+  animation: pop 0.5s 0.45s backwards cubic-bezier(0.3, 1.8, 0.5, 1);
+}
+
+.star-list li:nth-child(2) .star { animation-delay: 0.6s; }
+.star-list li:nth-child(3) .star { animation-delay: 0.75s; }
+
+@keyframes pop {
+  from { scale: 0; }
+}
+
 @keyframes rise {
   from { opacity: 0; translate: 0 14px; }
 }
 
 @media (prefers-reduced-motion: reduce) {
-  .applause { animation: none; }
+  .applause, .star-list .star.earned { animation: none; }
 }

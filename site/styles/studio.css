@@ -28,12 +28,6 @@
     var(--night);
 }
 
-.demand {
-  margin: 0;
-  font-size: clamp(1.15rem, min(5vw, 4vh), 2.1rem);
-  text-align: center;
-}
-
 /* The stage is as large as will fit, and keeps the shape of its drawing. */
 .stage-area {
   display: grid;
@@ -87,7 +81,7 @@
 
 .controls { gap: 24px; }
 
-.controls button {
+.studio button:not(.primary) {
   min-height: 44px;
   border-color: #ffffff24;
   background: #ffffff12;
@@ -95,7 +89,7 @@
   touch-action: manipulation;
 }
 
-.controls button:enabled:hover { background: #ffffff26; }
+.studio button:not(.primary):enabled:hover { background: #ffffff26; }
 
 @media (max-width: 720px) {
   .remark { min-height: 2.6em; font-size: 0.95rem; }

@@ -3,14 +3,32 @@ import json { Json }
 import ../rules/board { Board }
 import ../rules/digits { Digit }
 import ../rules/grid { Spot }
-import ./rounds { Round, RoundNumber }
+import ./rounds { Round, RoundNumber, show_length }
 
-// `found` has the answers as they're written, in the order that they were found.
+pub table Star | label: Str     | meaning: Str {
+  won          | "Won"          | "Light up any true statement."
+  unaided      | "No hints"     | "Find an answer that no hint led toward."
+  complete     | "Every answer" | "Find all that the pieces can make."
+}
+
+// `found` has the answers as they're written, in the order that they were found. `hinted` has those
+// that a hint led toward before then.
 pub data Record is Json {
   spots: List<Spot?> = [],
   found: List<Text> = [],
+  hinted: List<Text> = [],
   has_found_all: Bool = false,
 }
+
+pub fn Record.has(self, star: Star) -> Bool {
+  match star {
+    :won => not @found.is_empty()
+    :unaided => @found.any(answer => not @hinted.has(answer))
+    :complete => @has_found_all
+  }
+}
+
+pub fn Record.star_count(self) -> Int { Star.all.count(star => @has(star)) }
 
 pub fn Record.unfound(self, round: Round) -> List<List<Digit>> {
   round.answers.filter(answer => not @found.has(round.write(answer)))
@@ -37,6 +55,27 @@ pub fn Progress.note(edit self, round: Round, board: Board) {
   answer = board.question.write(digits)
   if not record.found.has(answer) { record.found.push(answer) }
   record.has_found_all = record.unfound(round).is_empty()
+}
+
+pub fn Progress.note_hint(edit self, round: Round, toward: [Digit]) {
+  edit record = @records.get_or_insert(round.number, Record {})
+  answer = round.write(toward)
+  if not record.found.has(answer) and not record.hinted.has(answer) { record.hinted.push(answer) }
+}
+
+pub fn Progress.show_star_count(self) -> Int {
+  @records.keys()
+    .filter(number => number <= show_length)
+    .sum(number => @record(number).star_count())
+}
+
+// The encores that have been begun, and the first that hasn't.
+pub fn Progress.encores(self) -> List<RoundNumber> {
+  var numbers = @records.keys().filter(number => number > show_length)
+  var fresh = show_length + 1
+  while numbers.has(fresh) { fresh += 1 }
+  if RoundNumber.of(fresh) is some(number) { numbers.push(number) }
+  numbers.sorted()
 }
 
 // The board as it was left. Saved spots are placed by the rules like any others, so those that

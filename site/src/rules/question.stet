@@ -111,3 +111,8 @@ pub fn Question.write(self, digits: [Digit]) -> Text {
 
   text
 }
+
+// The statement with nothing filled in, such as "?+?=??".
+pub fn Question.blanks(self) -> Text {
+  @write(List.filled(@digit_count(), Digit(0))).replace("0", "?").replace(" ", "")
+}

@@ -2,6 +2,7 @@
 import icons { Icon }
 import ../game/rounds
 import ../session { play }
+import ./stars { StarList }
 
 live found = session.record.found
 live left_count = session.record.unfound(session.round).size
@@ -24,6 +25,7 @@ pub view Applause() {
   live next = rounds.next(session.round.number)
 
   <section class="applause" aria-label="You won the round">
+    <StarList record={session.record}/>
     <p>
       if @left_count > 0 {
         "The same pieces can make {@left_count.with_noun("more true statement", "more true statements")}."

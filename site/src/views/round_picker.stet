@@ -1,0 +1,46 @@
+// A dialog with every round of the show, and the encores so far.
+import ../game/progress { Star }
+import ../game/rounds { RoundNumber, show_length }
+import ../session
+import ./panel { Panel }
+import ./stars { Stars }
+
+const acts: List<Text> = ["Warm-up", "Main game", "Grand final"]
+const act_length = show_length / acts.size
+
+pub view RoundPicker(on.close) {
+  <Panel title="Pick a round" on.close={on.close()}>
+    <p class="tally">
+      "You have {session.progress.show_star_count()} of the show’s {show_length * Star.all.size} stars."
+    </p>
+    for act, name in acts key act {
+      <h3>{name}</h3>
+      <div class="tiles">
+        for index in 0..act_length {
+          <Tile number={act * act_length + index + 1} on.pick={on.close()}/>
+        }
+      </div>
+    }
+    <h3>"Encores"</h3>
+    <div class="tiles">
+      for number in session.progress.encores() { <Tile number={number} on.pick={on.close()}/> }
+    </div>
+  </Panel>
+}
+
+view Tile(number: RoundNumber, on.pick) {
+  live record = session.progress.record(number)
+  live question = rounds.question_of(number)
+
+  <a
+    class="tile"
+    class.solved={@record.has(:won)}
+    href={session.address_of(number)}
+    aria-current={if number == session.round.number { "page" }}
+    on.click={on.pick()}
+  >
+    <strong>{rounds.title(number)}</strong>
+    <span class="blanks" aria-hidden="true">{@question.blanks()}</span>
+    <Stars record={@record}/>
+  </a>
+}

@@ -1,0 +1,27 @@
+// The name of the show, the round's question, and the buttons that aren't moves.
+import icons { Icon }
+import ../game/rounds
+import ../session
+import ./answers { Answers }
+import ./round_picker { RoundPicker }
+import ./stars { Stars }
+
+pub view TopBar() {
+  var is_picking = false
+
+  <header class="top-bar">
+    <h1 class="logo"><span>"Bent Wire"</span> " " <span>"Arithmetic"</span></h1>
+    <div class="question">
+      <h2 class="demand">{session.board.question.demand}</h2>
+      <Answers/>
+    </div>
+    <div class="top-buttons">
+      <button class="round-button" aria-haspopup="dialog" on.click={@is_picking = true}>
+        {rounds.title(session.round.number)}
+        <Stars record={session.record}/>
+        <Icon name={icons.chevron_down}/>
+      </button>
+    </div>
+  </header>
+  if @is_picking { <RoundPicker on.close={@is_picking = false}/> }
+}

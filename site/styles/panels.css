@@ -1,0 +1,53 @@
+/* The dialogs. */
+
+dialog.panel {
+  width: min(720px, 100vw - 20px);
+  max-width: none;
+  border: 2px solid #e0a23c;
+  background: #1b1138;
+  color: var(--cream);
+}
+
+dialog.panel::backdrop { background: #07031299; }
+
+.panel-top {
+  display: flex;
+  align-items: center;
+  justify-content: space-between;
+}
+
+.panel-top h2 { margin: 0; font-size: 1.5rem; }
+.panel-top button { width: 44px; }
+
+.panel h3 {
+  margin: 18px 0 8px;
+  color: var(--gold);
+  font-size: 0.8rem;
+  letter-spacing: 0.14em;
+  text-transform: uppercase;
+}
+
+.tally { margin: 0; color: var(--lilac); }
+
+.tiles {
+  display: grid;
+  grid-template-columns: repeat(auto-fill, minmax(min(118px, 30%), 1fr));
+  gap: 8px;
+}
+
+.tile {
+  display: grid;
+  justify-items: center;
+  gap: 3px;
+  padding: 9px 4px;
+  border: 2px solid #352766;
+  border-radius: var(--radius);
+  background: #0f0924;
+  color: var(--cream);
+  text-decoration: none;
+}
+
+.tile.solved { border-color: #8a6426; }
+.tile:hover { background: #2a1c56; }
+.tile[aria-current] { border-color: #2fd8ff; box-shadow: 0 0 14px #2fd8ff66; }
+.blanks { color: var(--lilac); letter-spacing: 0.1em; }
