@@ -51,3 +51,38 @@ dialog.panel::backdrop { background: #07031299; }
 .tile:hover { background: #2a1c56; }
 .tile[aria-current] { border-color: #2fd8ff; box-shadow: 0 0 14px #2fd8ff66; }
 .blanks { color: var(--lilac); letter-spacing: 0.1em; }
+
+.help { font-size: 0.95rem; line-height: 1.5; }
+.help p, .help ul { margin: 0; }
+.help ul { padding-left: 1.2em; }
+
+.with-figure {
+  display: flex;
+  flex-wrap: wrap;
+  align-items: center;
+  justify-content: center;
+  gap: 10px 20px;
+  margin-top: 10px;
+}
+
+.with-figure ul { flex: 1 1 260px; }
+.with-figure .figure { width: 180px; }
+
+.figure {
+  display: block;
+  border-radius: var(--radius);
+  background: #0b0719;
+}
+
+.forms { width: 100%; stroke-width: 6; }
+.forms .unlit { stroke: #1d153a; }
+.forms .lit { stroke: var(--gold); }
+
+.help dl.shortcuts {
+  display: grid;
+  grid-template-columns: repeat(auto-fit, minmax(250px, 1fr));
+  column-gap: 28px;
+  margin-top: 10px;
+}
+
+.help kbd { color: var(--cream); }

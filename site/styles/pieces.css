@@ -11,7 +11,7 @@
 .tint-8 { --tint: #5c86ff; }
 .tint-9 { --tint: #ffb8ec; }
 
-.piece .link {
+.bare-wire {
   stroke: color-mix(in srgb, var(--tint) 50%, #3a3355);
   stroke-width: 5;
 }

@@ -52,7 +52,7 @@
   -webkit-tap-highlight-color: transparent;
 }
 
-.stage path {
+#stage path, .figure path {
   fill: none;
   stroke-linecap: round;
   stroke-linejoin: round;
@@ -90,6 +90,12 @@
 }
 
 .studio button:not(.primary):enabled:hover { background: #ffffff26; }
+
+.controls kbd { border-color: #ffffff24; background: none; color: var(--lilac); }
+
+@media (hover: none), (max-width: 860px) {
+  .controls kbd { display: none; }
+}
 
 @media (max-width: 720px) {
   .remark { min-height: 2.6em; font-size: 0.95rem; }

@@ -3,20 +3,20 @@ import icons { Drawing, Icon }
 import widgets/shortcuts { Keys }
 import ../session { play }
 
-table Command   | label: Str                  | keys: Keys    | icon: Drawing? {
-  turn          | "Turn"                      | "r"           | icons.rotate_cw
-  flip          | "Flip"                      | "f"           | icons.flip_horizontal
-  next_spot     | "Move to the next spot"     | "right"       | none
-  previous_spot | "Move to the previous spot" | "left"        | none
-  put_back      | "Put back"                  | "backspace"   | icons.arrow_down_to_line
-  let_go        | "Let go"                    | "escape"      | none
-  undo          | "Undo"                      | "mod+z"       | icons.undo_2
-  redo          | "Redo"                      | "mod+shift+z" | icons.redo_2
-  clear         | "Clear"                     | "c"           | icons.eraser
-  hint          | "Hint"                      | "h"           | icons.lightbulb
+pub table Command | label: Str                  | keys: Keys    | icon: Drawing? {
+  turn            | "Turn"                      | "r"           | icons.rotate_cw
+  flip            | "Flip"                      | "f"           | icons.flip_horizontal
+  next_spot       | "Move to the next spot"     | "right"       | none
+  previous_spot   | "Move to the previous spot" | "left"        | none
+  put_back        | "Put back"                  | "backspace"   | icons.arrow_down_to_line
+  let_go          | "Let go"                    | "escape"      | none
+  undo            | "Undo"                      | "mod+z"       | icons.undo_2
+  redo            | "Redo"                      | "mod+shift+z" | icons.redo_2
+  clear           | "Clear"                     | "c"           | icons.eraser
+  hint            | "Hint"                      | "h"           | icons.lightbulb
 }
 
-const all_shortcuts =
+pub const all_shortcuts =
   Command.all.map(id => shortcuts.Command { id, label: id.label, keys: id.keys })
 
 var listener = shortcuts.Listener()
@@ -75,5 +75,6 @@ view Control(command: Command) {
   <button disabled={not is_available(command)} on.click={run(command)}>
     if command.icon is some(icon) { <Icon name={icon}/> }
     {command.label}
+    if command.keys.size == 1 { <kbd aria-hidden="true">{command.keys.upper_ascii()}</kbd> }
   </button>
 }

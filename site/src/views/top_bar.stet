@@ -3,11 +3,13 @@ import icons { Icon }
 import ../game/rounds
 import ../session
 import ./answers { Answers }
+import ./help { Help }
 import ./round_picker { RoundPicker }
 import ./stars { Stars }
 
 pub view TopBar() {
   var is_picking = false
+  var is_helping = false
 
   <header class="top-bar">
     <h1 class="logo"><span>"Bent Wire"</span> " " <span>"Arithmetic"</span></h1>
@@ -21,7 +23,11 @@ pub view TopBar() {
         <Stars record={session.record}/>
         <Icon name={icons.chevron_down}/>
       </button>
+      <button class="icon" aria-label="How to play" on.click={@is_helping = true}>
+        <Icon name={icons.circle_question_mark}/>
+      </button>
     </div>
   </header>
+  if @is_helping { <Help on.close={@is_helping = false}/> }
   if @is_picking { <RoundPicker on.close={@is_picking = false}/> }
 }

@@ -5,7 +5,7 @@ import ./outlines { glow_path, wire_path }
 pub view Tube(wire: Wire) {
   live glow = glow_path(wire)
 
-  <path class="link" d={wire_path(wire)}/>
+  <path class="bare-wire" d={wire_path(wire)}/>
   <path class="halo" d={@glow} filter="url(#haze)"/>
   <path class="gas" d={@glow}/>
   <path class="core" d={@glow}/>

@@ -1,0 +1,74 @@
+// A dialog that explains the game.
+import widgets/shortcuts
+import ../game/progress { Star }
+import ../rules/digits { Bar, all_digits, form }
+import ../rules/wire { Wire }
+import ./controls { all_shortcuts }
+import ./outlines { bars_path }
+import ./panel { Panel }
+import ./tube { Tube }
+
+const spanning_wire = Wire.parse("RUrRD") else panic("it's a wire")
+
+pub view Help(on.close) {
+  <Panel title="How to play" on.close={on.close()}>
+    <div class="help">
+      <p>
+        "The scoreboard’s digits have fallen apart. Fit the wires back on until every digit is whole "
+        "and the statement is true. Nobody says which numbers to make, and any true statement wins, "
+        "even one like 3 + 4 = 07."
+      </p>
+      <div class="with-figure">
+        <ul>
+          <li>"Use every piece, and cover no bar twice."</li>
+          <li>"Pieces turn and flip, but they never bend."</li>
+          <li>"A thin, dark link covers no bar. It has to bridge the gap between two digits."</li>
+          <li>"Under each position are the digits that it could still become."</li>
+        </ul>
+        <SpanningPiece/>
+      </div>
+      <h3>"Only these forms count"</h3>
+      <Forms/>
+      <h3>"Moving a piece"</h3>
+      <p>
+        "Drag it, or tap it and then tap where it should go. Once it’s selected, each tap turns it. "
+        "A right-click flips it. On a keyboard, select it with Tab or the keys 1 to 9."
+      </p>
+      <shortcuts.Sheet commands={all_shortcuts}/>
+      <h3>"Three stars a round"</h3>
+      <ul>
+        for star in Star.all { <li><strong>"{star.label}."</strong> " {star.meaning}"</li> }
+      </ul>
+    </div>
+  </Panel>
+}
+
+view SpanningPiece() {
+  <svg
+    class="figure"
+    viewBox="-30 -30 360 260"
+    role="img"
+    aria-label="A piece that spans two digits"
+  >
+    for left in [0, 200] {
+      <path class="sockets" d={bars_path(Bar.all, 100.0)} transform="translate({left} 0)"/>
+    }
+    <g class="tint-0" transform="translate(150 50)"><Tube wire={spanning_wire}/></g>
+  </svg>
+}
+
+view Forms() {
+  <svg
+    class="figure forms"
+    viewBox="-25 -14 600 88"
+    role="img"
+    aria-label="The digits 0 to 9, in bars"
+  >
+    for digit in all_digits {
+      <g transform="translate({digit * 58} 0)">
+        <path class="unlit" d={bars_path(Bar.all, 30.0)}/>
+        <path class="lit" d={bars_path(form(digit), 30.0)}/>
+      </g>
+    }
+  </svg>
+}

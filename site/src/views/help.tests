@@ -1,0 +1,12 @@
+import test_tabs { css, open_tab, role }
+
+test "the help draws the ten forms, and lists the keys" with test_tabs {
+  tab = open_tab("/")
+  tab.click("How to play")
+  expect tab.count(css(".forms .lit")) == 10
+  seven = tab.attribute(css(".forms g:nth-child(8) .lit"), "d")
+  expect seven == bars_path([:top, :upper_right, :lower_right], 30.0)
+  expect tab.has_text(css("dl.shortcuts"), "Move to the next spot")
+  tab.click("Close")
+  expect not tab.is_visible(role(:dialog))
+}
