@@ -1,11 +1,13 @@
 // The page's state: the round in play, and what's saved.
 import router
 import storage
+import ./game/cues
 import ./game/game { Game }
 import ./game/host { Remark }
 import ./game/progress { Progress }
 import ./game/rounds { Round, RoundNumber }
 import ./rules/hints
+import ./sound
 
 live saved = storage.slot("progress", Progress {})
 pub live progress = @saved.value
@@ -46,6 +48,7 @@ pub fn play(move: fn(edit Game)) {
   if @game.settled == before { return }
   (this_round, after) = (@round, @game.settled)
   @saved.change(it => it.note(this_round, after))
+  sound.play(cues.tune(before, after))
 }
 
 pub fn give_hint() {

@@ -2,6 +2,7 @@
 import icons { Icon }
 import ../game/rounds
 import ../session
+import ../sound
 import ./answers { Answers }
 import ./help { Help }
 import ./round_picker { RoundPicker }
@@ -22,6 +23,14 @@ pub view TopBar() {
         {rounds.title(session.round.number)}
         <Stars record={session.record}/>
         <Icon name={icons.chevron_down}/>
+      </button>
+      <button
+        class="icon"
+        aria-label="Sound"
+        aria-pressed={not sound.is_muted}
+        on.click={sound.toggle()}
+      >
+        <Icon name={if sound.is_muted { icons.volume_x } else { icons.volume_2 }}/>
       </button>
       <button class="icon" aria-label="How to play" on.click={@is_helping = true}>
         <Icon name={icons.circle_question_mark}/>
