@@ -43,6 +43,7 @@
   inset: auto 0 0;
   display: grid;
   place-items: center;
+  container-type: size;
 }
 
 .won .cell { opacity: 0; }
@@ -55,7 +56,7 @@
   animation: rise 0.5s 0.25s backwards;
 }
 
-.applause p { margin: 0; }
+.applause p { margin: 0; font-size: clamp(0.85rem, 3.6cqw, 1rem); }
 
 .applause > div {
   display: flex;
@@ -101,6 +102,19 @@
 
 .star-list li:nth-child(2) .star { animation-delay: 0.6s; }
 .star-list li:nth-child(3) .star { animation-delay: 0.75s; }
+
+/* A long, low tray has room for only one row. */
+@container (max-height: 160px) and (min-width: 440px) {
+  .applause { grid-auto-flow: column; align-items: center; gap: 20px; }
+  .applause p { max-width: 13em; }
+  .applause > div { flex-wrap: nowrap; }
+  .star-list .star { width: 30px; height: 30px; }
+}
+
+@container (max-height: 160px) and (max-width: 760px) {
+  .applause p { display: none; }
+  .applause :is(button, .button) { padding-inline: 12px; font-size: 0.9rem; }
+}
 
 @keyframes pop {
   from { scale: 0; }

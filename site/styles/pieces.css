@@ -32,6 +32,11 @@
   stroke-width: 5.5;
 }
 
+.ticks {
+  stroke: color-mix(in srgb, var(--tint) 45%, #140b2b);
+  stroke-width: 6;
+}
+
 .cell {
   fill: #0b071955;
   stroke: #ffffff12;
@@ -94,8 +99,27 @@
 .won .piece { --tint: #ffb52e; }
 .won .piece.placed .grip { stroke: transparent; }
 .won .halo { opacity: 1; }
+.won .bare-wire { stroke: #4a3832; }
+.won .ticks { stroke: var(--tint); }
 .halo, .gas, .core { transition: stroke 0.4s, opacity 0.2s; }
+
+.spark {
+  fill: var(--tint);
+  opacity: 0;
+  pointer-events: none;
+  animation: fly 1.3s cubic-bezier(0.1, 0.7, 0.3, 1);
+}
+
+@keyframes fly {
+  0%, 55% { opacity: 1; }
+  100% { translate: var(--flight); }
+}
+
+@media (pointer: coarse) {
+  .grip { stroke-width: 60; }
+}
 
 @media (prefers-reduced-motion: reduce) {
   .piece, .piece .body { transition: none; }
+  .spark { display: none; }
 }

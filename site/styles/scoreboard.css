@@ -61,7 +61,7 @@
 
 .won .bulb {
   opacity: 1;
-  animation: chase 0.9s linear infinite;
+  animation: chase 0.9s linear 8;
 }
 
 .won .bulb.phase-1 { animation-delay: -0.6s; }

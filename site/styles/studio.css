@@ -15,7 +15,7 @@
   flex-direction: column;
   gap: clamp(6px, 1.4vh, 16px);
   height: 100dvh;
-  min-height: 480px;
+  min-height: 320px;
   padding: 10px clamp(8px, 2vw, 28px) 14px;
   overflow: clip;
   color: var(--cream);
@@ -93,11 +93,11 @@
 
 .controls kbd { border-color: #ffffff24; background: none; color: var(--lilac); }
 
-@media (hover: none), (max-width: 860px) {
+@media (hover: none), (max-width: 860px), (max-height: 520px) {
   .controls kbd { display: none; }
 }
 
-@media (max-width: 720px) {
+@media (max-width: 720px), (max-height: 520px) and (orientation: landscape) {
   .remark { min-height: 2.6em; font-size: 0.95rem; }
   .controls { gap: 4px; }
   .controls > div { display: contents; }
@@ -114,4 +114,25 @@
   }
 
   .controls svg { width: 20px; height: 20px; }
+}
+
+/* A phone on its side has no height to spare, so the buttons go beside the stage. */
+@media (max-height: 520px) and (orientation: landscape) {
+  .studio {
+    display: grid;
+    grid-template: "top top" auto "stage controls" 1fr "remark controls" auto / 1fr 120px;
+    gap: 2px 10px;
+    padding-block: 4px;
+  }
+
+  .studio > .top-bar { grid-area: top; }
+  .stage-area { grid-area: stage; }
+  .remark { grid-area: remark; min-height: 1.3em; font-size: 0.85rem; }
+
+  .controls {
+    display: grid;
+    grid-area: controls;
+    grid-template-columns: 1fr 1fr;
+    align-content: center;
+  }
 }

@@ -50,11 +50,11 @@
 .top-buttons .icon { width: 44px; }
 .round-button { font-weight: 700; }
 
-@media (max-width: 1100px) and (min-height: 560px), (max-width: 720px) {
+@media (max-width: 1100px) and (min-height: 560px), (max-width: 720px) and (orientation: portrait) {
   .top-bar { grid-template: "logo buttons" "question question" / 1fr auto; gap: 10px 6px; }
 }
 
-@media (max-width: 480px) {
+@media (max-width: 480px), (max-height: 520px) {
   .logo { font-size: 1.25rem; }
   .top-buttons { gap: 4px; }
   .round-button .stars { display: none; }

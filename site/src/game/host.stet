@@ -65,7 +65,7 @@ fn advice(game: Game) -> Text {
 
   placed = game.board.placed_count()
   if placed == 0 {
-    return "Drag every wire onto the display. Which numbers they make is up to you."
+    return "Turn, flip and drag every wire onto the display. The numbers are up to you."
   }
 
   "{(game.board.wires.size - placed).with_noun("piece", "pieces")} to go."

@@ -32,20 +32,22 @@ pub fn Layout.new(board: Board, is_upright: Bool) -> Layout {
   is_crowded = is_upright and digit_count > 4
 
   piece_count = board.wires.size
-  tray_columns = if is_upright { min(piece_count.ceil_div(2), 4) } else { piece_count }
-  tray_cell = min(width / F64(tray_columns), if is_upright { width / 3.0 } else { 220.0 })
+  tray_rows = if not is_upright { 1 } else if piece_count <= 8 { 2 } else { 3 }
+  tray_columns = piece_count.ceil_div(tray_rows)
+  largest_cell = if is_upright { width / F64(tray_rows + 1) } else { 220.0 }
+  tray_cell = min(width / F64(tray_columns), largest_cell)
   longest = (board.wires.map(wire => bounds(wire.joints).longest_side).max() else 1.0) * half_bar
 
   Layout {
     width,
     cabinet_width,
-    cabinet_height: if is_crowded { 570.0 } else { 490.0 },
+    cabinet_height: if is_crowded { 600.0 } else { 490.0 },
     origin: Vector { x: (width - digits_width) / 2.0, y: digits_top },
     candidate_columns: if is_crowded { 4 } else { 5 },
     piece_count,
     tray_columns,
     tray_cell,
-    tray_scale: min(0.74 * tray_cell / longest, 0.85),
+    tray_scale: min(0.74 * tray_cell / longest, 0.76),
   }
 }
 

@@ -8,6 +8,8 @@ import ./layout { half_bar }
 // it. Corners are rounded over the same length.
 const inset = 0.18
 
+const tick_reach = 6.0
+
 // Separate bars, of a digit whose top left joint is at the origin.
 pub fn bars_path(bars: [Bar], bar_length: F64) -> Text {
   reach = bar_length * (0.5 - inset)
@@ -34,6 +36,20 @@ pub fn glow_path(wire: Wire) -> Text {
   }
 
   path + line_through(joints[start..])
+}
+
+// A tick across each joint where the glow runs straight on, so that its bars can be counted.
+pub fn ticks_path(wire: Wire) -> Text {
+  joints = centered_joints(wire)
+  var path = ""
+  for index in 1..wire.strokes.size {
+    stroke = wire.strokes[index]
+    if stroke != wire.strokes[index - 1] { continue }
+    across = Vector { x: F64(stroke.heading.dy), y: F64(stroke.heading.dx) }.times(tick_reach)
+    path.add("M{written(joints[index].minus(across))}L{written(joints[index].plus(across))}")
+  }
+
+  path
 }
 
 fn centered_joints(wire: Wire) -> List<Vector> {

@@ -116,12 +116,13 @@ fn describe(shown: Digit?, candidates: [Digit]) -> Text {
 }
 
 view Candidate(digit: Digit, columns: Int, is_possible: Bool, is_shown: Bool) {
-  live pitch = if columns == 5 { 32.0 } else { 43.0 }
+  live pitch = if columns == 5 { 32.0 } else { 41.0 }
   live size = @pitch * 0.52
 
   // A 1 has only its right-hand bars, so it's moved over to look centered.
   live nudge = if digit == 1 { -@size / 2.0 } else { 0.0 }
-  live x = half_bar + (F64(digit % columns) - F64(columns - 1) / 2.0) * @pitch - @size / 2.0
+  live in_row = min(columns, all_digits.size - digit / columns * columns)
+  live x = half_bar + (F64(digit % columns) - F64(@in_row - 1) / 2.0) * @pitch - @size / 2.0
   live y = 2.0 * bar_length + 52.0 + F64(digit / columns) * @pitch * 1.52
 
   <g

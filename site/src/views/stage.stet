@@ -7,6 +7,7 @@ import ./answers { Applause }
 import ./layout { Layout, bar_length }
 import ./piece { Ghost, Piece }
 import ./scoreboard { Scoreboard }
+import ./sparks { Sparks }
 import ./tube { Haze }
 
 // How far above a finger a piece is carried, in half bars.
@@ -111,6 +112,7 @@ pub view Stage() {
         <Scoreboard board={session.board} layout={@layout}/>
         <Tray/>
         <Pieces key={session.round.number}/>
+        if session.is_won { <Sparks layout={@layout}/> }
       </svg>
       if session.is_won {
         <div class="over-tray" style.top="{100.0 * @layout.tray_top() / @layout.height()}%">

@@ -1,6 +1,6 @@
 // A wire, drawn as a neon tube with its center at the origin.
 import ../rules/wire { Wire }
-import ./outlines { glow_path, wire_path }
+import ./outlines { glow_path, ticks_path, wire_path }
 
 pub view Tube(wire: Wire) {
   live glow = glow_path(wire)
@@ -9,6 +9,7 @@ pub view Tube(wire: Wire) {
   <path class="halo" d={@glow} filter="url(#haze)"/>
   <path class="gas" d={@glow}/>
   <path class="core" d={@glow}/>
+  <path class="ticks" d={ticks_path(wire)}/>
 }
 
 // The filter's area is fixed, since a straight wire's own box has no width.
