@@ -1,8 +1,11 @@
 import ./game/rounds
 import ./session
+import ./sound { Speaker, WebAudio }
 import ./views/controls { Controls, handle_key }
 import ./views/stage { Stage }
 import ./views/top_bar { TopBar }
+
+with Speaker = WebAudio {}
 
 view Page() {
   <main class="studio dark" on.keydown={handle_key(event)}>

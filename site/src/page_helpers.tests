@@ -1,5 +1,14 @@
 // Ways to play as a person does, and to read back what's drawn.
 import test_tabs { BrowserTab, css, wait }
+import ./game/cues { Note }
+import ./sound { Speaker }
+
+// The simulated browser has no audio, so without this a test would have to move to Chromium.
+pub data Silence {}
+
+pub Silence is Speaker {
+  fn play(self, _notes: [Note]) {}
+}
 
 pub const anything = "0123456789"
 

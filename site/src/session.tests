@@ -1,7 +1,8 @@
 import test_tabs { css, open_blank_tab, open_tab }
-import ./page_helpers { anything, candidates, first_round_keys, press_keys, remark }
+import ./page_helpers { Silence, anything, candidates, first_round_keys, press_keys, remark }
+import ./sound { Speaker }
 
-with test_tabs
+with test_tabs, Speaker = Silence {}
 
 // In the second round, these make 1 < 3.
 const one_below_three = "1 f right 2 r r right 3 r r right"

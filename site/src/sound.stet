@@ -8,13 +8,27 @@ const middle_c_hertz = 261.63
 live muted = storage.slot("muted", false)
 pub live is_muted = @muted.value
 
-// A browser allows sound only after a click or a key press, so this is made for the first note.
-var audio: AudioContext? = none
-
 pub fn toggle() { @muted.set(not @is_muted) }
 
 pub fn play(notes: [Note]) {
-  if @is_muted or not window.supports("AudioContext") { return }
+  if not @is_muted { Speaker.play(notes) }
+}
+
+pub port Speaker {
+  play(notes: [Note])
+}
+
+pub data WebAudio {}
+
+pub WebAudio is Speaker {
+  fn play(self, notes: [Note]) { strike_all(notes) }
+}
+
+// A browser allows sound only after a click or a key press, so this is made for the first note.
+var audio: AudioContext? = none
+
+fn strike_all(notes: [Note]) {
+  if not window.supports("AudioContext") { return }
   context = @audio else AudioContext()
   @audio = context
   for note in notes { strike(context, note) }

@@ -72,9 +72,12 @@ pub fn Progress.show_star_count(self) -> Int {
 // The encores that have been begun, and the first that hasn't.
 pub fn Progress.encores(self) -> List<RoundNumber> {
   var numbers = @records.keys().filter(number => number > show_length)
-  var fresh = show_length + 1
-  while numbers.has(fresh) { fresh += 1 }
-  if RoundNumber.of(fresh) is some(number) { numbers.push(number) }
+  var fresh = RoundNumber(show_length + 1)
+  while numbers.has(fresh) {
+    fresh = RoundNumber.of(fresh + 1) else return numbers.sorted()
+  }
+
+  numbers.push(fresh)
   numbers.sorted()
 }
 

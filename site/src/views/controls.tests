@@ -1,10 +1,11 @@
 import test_tabs { css, open_tab }
 import ../page_helpers {
-  anything, candidates, first_round_keys, piece, point_in_tray, point_on_display, press_keys,
-  remark,
+  Silence, anything, candidates, first_round_keys, piece, point_in_tray, point_on_display,
+  press_keys, remark,
 }
+import ../sound { Speaker }
 
-with test_tabs
+with test_tabs, Speaker = Silence {}
 
 test "a round can be won from the keyboard" {
   tab = open_tab("/")

@@ -1,7 +1,8 @@
 import test_tabs { BrowserTab, css, open_tab, role }
-import ../page_helpers { first_round_keys, press_keys }
+import ../page_helpers { Silence, first_round_keys, press_keys }
+import ../sound { Speaker }
 
-with test_tabs
+with test_tabs, Speaker = Silence {}
 
 fn earned(tab: BrowserTab) -> List<Text> { tab.texts(css(".star-list li.earned")) }
 
