@@ -45,6 +45,13 @@ task let_go_on_leaving {
   }
 }
 
+// Back can change the round while a button is down, and the pressed piece goes with it.
+task let_go_between_rounds {
+  restart on session.round.number
+
+  interrupt()
+}
+
 fn on_grid(event: PointerEvent) -> Vector {
   @layout.to_grid(Vector { x: event.x, y: event.y }.times(@layout.width / event.width))
 }

@@ -1,0 +1,111 @@
+import test_tabs { BrowserTab, css, open_blank_tab, open_tab, role, wait }
+import ../page_helpers {
+  anything, candidates, drag_on, point_in_tray, point_on_display, press_keys, remark,
+}
+
+with test_tabs
+
+// The middle of the box round a piece's glow, in the stage's units. A wire's ends stop short, so
+// the box leans 9 units toward a bend, which tells the ways round apart.
+fn drawn_center(tab: BrowserTab, number: Int) -> Text {
+  wait(1s)
+  (box, stage) = (tab.bounding_box(css("#piece-{number} .gas")), tab.bounding_box(css("#stage")))
+  x = (box.x + box.width / 2.0 - stage.x) * 1200.0 / stage.width
+  y = (box.y + box.height / 2.0 - stage.y) * 1200.0 / stage.width
+  "{x.to_fixed(0)} {y.to_fixed(0)}"
+}
+
+test "a wire is drawn on the bars that it counts for, however it's been turned" {
+  set_time_limit(120s)
+  tab = open_tab("/?round=6")
+  press_keys(tab, "1")
+
+  // The first digit's center is at 300 192.
+  for (keys, center, could_become) in [
+    ("r right", "309 201", "0389"),
+    ("f", "291 201", "068"),
+    ("r r", "309 183", "03789"),
+    ("f", "291 183", "068"),
+    ("r r r r", "291 183", "068"),
+    ("right", "491 183", anything),
+  ] {
+    press_keys(tab, keys)
+    expect drawn_center(tab, 1) == center and candidates(tab)[0] == could_become
+  }
+}
+
+test "each small digit is drawn in its own form" {
+  tab = open_tab("/")
+  bar_counts = List.filled_by(10, digit => {
+    path = tab.attribute(css(".place:nth-of-type(1) [data-digit='{digit}'] path"), "d") else ""
+    path.bytes.count(letter => letter == 'M')
+  })
+
+  expect bar_counts == [6, 2, 5, 5, 4, 5, 6, 3, 7, 6]
+}
+
+test "the digits of a number share a window, and the signs stand between the windows" {
+  tab = open_tab("/?round=10")
+  expect tab.texts(css(".sign")) == ["−", "="]
+  windows = tab.bounding_boxes(css(".window"))
+  homes = tab.bounding_boxes(css(".sockets")).map(box => windows.find_where(it => it.overlaps(box)))
+  expect homes == [some(0), some(0), some(1), some(2), some(2)]
+  for index, sign in tab.bounding_boxes(css(".sign")) {
+    expect windows[index].x + windows[index].width
+      < sign.x + sign.width / 2.0
+      < windows[index + 1].x
+  }
+}
+
+test "whole digits that aren't true don't light up" {
+  tab = open_tab("/")
+  press_keys(tab, "1 left 2 right right 3 right 4 right")
+  expect remark(tab) == "Every digit is whole, but 8 + 1 = 7 isn’t true."
+  expect tab.count(css(".won")) == 0 and tab.is_visible("0 of 2 answers found")
+}
+
+test "the host lists every digit that's broken" {
+  tab = open_tab("/")
+  press_keys(tab, "1 left 2 right right 3 right 4 left")
+  expect remark(tab) == "Every piece is on, but digits 1 and 3 aren’t whole."
+}
+
+test "a right-click flips a piece" {
+  tab = open_tab("/")
+  drag_on(tab, 4, 0.5, 1.5)
+  point_on_display(tab, 0.0, 1.5)
+  tab.right_click(css("#stage"))
+  expect candidates(tab) == ["035689", anything, anything]
+}
+
+test "a press doesn't outlast its round" {
+  tab = open_tab("/?round=2")
+  tab.click(css(".round-button"))
+  tab.click(css(".tile strong", text: "Round 1"))
+  point_in_tray(tab, 4)
+  tab.pointer_down()
+  tab.back()
+  point_on_display(tab, 0.5, 0.5)
+  tab.pointer_up()
+  expect tab.count(css(".cell.filled")) == 3 and not tab.is_visible(role(:alert))
+}
+
+test "a second finger interrupts the first, and leaves nothing in the air" {
+  tab = open_blank_tab()
+  tab.add_touch_screen()
+  tab.visit("/")
+  tab.finger_down(css("#stage"), 930.0, 626.0)
+  tab.finger_move(css("#stage"), 400.0, 352.0)
+  tab.finger_down(css("#stage"), 710.0, 626.0, finger: 2)
+  tab.finger_move(css("#stage"), 600.0, 352.0, finger: 2)
+  tab.finger_up()
+  expect tab.count(css("#piece-3.dragged")) == 1 and tab.count(css(".dragged")) == 1
+  tab.finger_up(finger: 2)
+  expect candidates(tab) == [anything, "345689", anything]
+}
+
+test "nothing that's done at random breaks the page" {
+  set_time_limit(120s)
+  tab = open_tab("/")
+  tab.run_random_steps(50)
+}
