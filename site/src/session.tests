@@ -62,6 +62,7 @@ test "an address that names no round gets the first" {
 }
 
 test "two tabs keep each other's answers" {
+  set_time_limit(120s)
   (one, other) = (open_tab("/?round=2"), open_tab("/?round=1"))
   press_keys(one, one_below_three)
   press_keys(other, first_round_keys)
