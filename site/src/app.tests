@@ -70,6 +70,10 @@ test "an outline shows where a dragged piece will land" {
   tab.pointer_down()
   point_on_display(tab, 2.7, 1.3)
   expect tab.attribute(css(".ghost-wire"), "transform") == "translate(600 242) scale(1 1) rotate(0)"
+  tab.press("r")
+  tab.press("f")
+  expect tab.attribute(css(".ghost-wire"), "transform")
+    == "translate(600 242) scale(-1 1) rotate(90)"
   point_on_display(tab, 2.5, 3.5)
   expect tab.count(css(".ghost-wire")) == 0
   tab.pointer_up()

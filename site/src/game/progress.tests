@@ -21,3 +21,11 @@ test "saved spots that break the rules aren't placed" {
 
   expect progress.board(Round(1)).spots == [none, none, at(0, 0), none]
 }
+
+test "a hint toward an answer that's already been found costs no star" {
+  round = Round(3)
+  var progress = Progress {}
+  progress.note(round, solver.solve(round.empty_board, round.answers)[0].board)
+  progress.note_hint(round, [3, 1, 2])
+  expect progress.record(3).star_count() == 3
+}

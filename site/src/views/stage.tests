@@ -90,6 +90,17 @@ test "a press doesn't outlast its round" {
   expect tab.count(css(".cell.filled")) == 3 and not tab.is_visible(role(:alert))
 }
 
+test "leaving the tab gives up a drag" {
+  tab = open_tab("/")
+  point_in_tray(tab, 4)
+  tab.pointer_down()
+  point_on_display(tab, 0.5, 0.5)
+  expect tab.count(css(".dragged")) == 1
+  tab.hide()
+  tab.show()
+  expect tab.count(css(".dragged")) == 0 and tab.count(css(".cell.filled")) == 4
+}
+
 test "a second finger interrupts the first, and leaves nothing in the air" {
   tab = open_blank_tab()
   tab.add_touch_screen()
