@@ -1,6 +1,6 @@
 # Bent Wire Arithmetic
 
-A quiz show's scoreboard has fallen apart into bends of glowing wire. Turn them, flip them and fit them back until every digit is whole and the statement is true. Nobody says which numbers to make, and most sets of pieces have more than one answer.
+A quiz show's scoreboard has fallen apart into bends of glowing wire. Turn them, flip them and fit them back until every digit is whole and the statement is true. Nobody says which numbers to make, and many sets of pieces have more than one answer.
 
 There are fifteen rounds, from `? < ?` to `?? + ?? = ??`, and then thousands of encores that are cut to order. Each has its own address, such as `/?round=12`, and is the same puzzle for everyone. Progress is kept in the browser.
 

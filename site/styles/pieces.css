@@ -100,7 +100,7 @@
 .won .piece.placed .grip { stroke: transparent; }
 .won .halo { opacity: 1; }
 .won .bare-wire { stroke: #4a3832; }
-.won .ticks { stroke: var(--tint); }
+.won .ticks { opacity: 0; }
 .halo, .gas, .core { transition: stroke 0.4s, opacity 0.2s; }
 
 .spark {
