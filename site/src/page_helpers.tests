@@ -15,9 +15,15 @@ pub const anything = "0123456789"
 // These make 3 + 4 = 7.
 pub const first_round_keys = "1 left 2 r r r right 3 r right right 4 right"
 
+// In the second round, these make 1 < 3.
+pub const one_below_three = "1 f right 2 r r right 3 r r right"
+
 pub fn piece(number: Int) -> Text { css("#piece-{number}") }
 
 pub fn remark(tab: BrowserTab) -> Text { tab.texts(css(".remark")).join("") }
+
+// The stars that are lit in the applause, which shows while the display has a win.
+pub fn earned(tab: BrowserTab) -> List<Text> { tab.texts(css(".star-list li.earned")) }
 
 // The small digits that are lit under each position, such as "0268".
 pub fn candidates(tab: BrowserTab) -> List<Text> {

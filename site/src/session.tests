@@ -1,11 +1,10 @@
 import test_tabs { css, open_blank_tab, open_tab }
-import ./page_helpers { Silence, anything, candidates, first_round_keys, press_keys, remark }
+import ./page_helpers {
+  Silence, anything, candidates, first_round_keys, one_below_three, press_keys, remark,
+}
 import ./sound { Speaker }
 
 with test_tabs, Speaker = Silence {}
-
-// In the second round, these make 1 < 3.
-const one_below_three = "1 f right 2 r r right 3 r r right"
 
 test "winning shows the answer, and leads on to the next round" {
   tab = open_tab("/")

@@ -1,10 +1,8 @@
-import test_tabs { BrowserTab, css, open_tab, role }
-import ../page_helpers { Silence, first_round_keys, press_keys }
+import test_tabs { css, open_tab, role }
+import ../page_helpers { Silence, earned, first_round_keys, press_keys }
 import ../sound { Speaker }
 
 with test_tabs, Speaker = Silence {}
-
-fn earned(tab: BrowserTab) -> List<Text> { tab.texts(css(".star-list li.earned")) }
 
 test "a win with no hint earns two stars, and the last answer earns the third" {
   tab = open_tab("/")
