@@ -9,7 +9,7 @@ import ./game/rounds { Round, RoundNumber }
 import ./rules/hints
 import ./sound
 
-live saved = storage.slot("progress", Progress {})
+live saved = storage.slot("progress", Progress())
 pub live progress = @saved.value
 
 // The address names the round, so that one can be bookmarked or sent to a friend.

@@ -28,6 +28,9 @@ pub fn Record.has(self, star: Star) -> Bool {
   }
 }
 
+// Whether a hint came before the first win. A star that an earlier page gave all the same stands.
+fn Record.was_hinted_first(self) -> Bool { not @hinted.is_empty() and not @has(:unaided) }
+
 pub fn Record.star_count(self) -> Int { Star.all.count(star => @has(star)) }
 
 pub fn Record.unfound(self, round: Round) -> List<List<Digit>> {
@@ -40,15 +43,44 @@ pub fn Record.wanted(self, round: Round) -> List<List<Digit>> {
   if unfound.is_empty() { round.answers } else { unfound }
 }
 
-pub data Progress is Json {
-  latest_round: RoundNumber = 1,
-  records: Map<RoundNumber, Record> = Map(),
-}
+pub type Progress { pub latest_round: RoundNumber = 1, records: Map<RoundNumber, Record> = Map() }
+  // No star or answer is ever taken away.
+  claim every method {
+    every number, was in old @records {
+      @records.get(number) is some(now)
+        and (every star: Star {
+          if was.has(star) { now.has(star) }
+        })
+        and every answer in was.found { now.found.has(answer) }
+    }
+  }
+  // Once a hint has come before a round's first win, that stays so, and "No hints" is never gained.
+  claim every method {
+    every number, was in old @records {
+      if was.was_hinted_first() {
+        @records.get(number) is some(now) and now.was_hinted_first() and not now.has(:unaided)
+      }
+    }
+  }
+
+pub Progress is Json
+
+pub fn Progress.new() -> Progress { Progress {} }
 
 pub fn Progress.record(self, number: RoundNumber) -> Record { @records.get(number) else Record {} }
 
 // Keeps the board, and its answer if it has a new one.
 pub fn Progress.note(edit self, round: Round, board: Board) {
+  spec was = old @record(round.number)
+  spec is_win = board.verdict() is :correct(_)
+  claim @record(round.number).has(:won) == (was.has(:won) or is_win)
+  claim @record(round.number).has(:unaided)
+    == (was.has(:unaided) or (is_win and not was.was_hinted_first()))
+  claim @record(round.number).was_hinted_first() == was.was_hinted_first()
+  claim every other: RoundNumber {
+    other == round.number or @record(other) == old @record(other)
+  }
+
   edit record = @records.get_or_insert(round.number, Record {})
   record.spots = board.spots
   :correct(digits) = board.verdict() else return
@@ -58,6 +90,13 @@ pub fn Progress.note(edit self, round: Round, board: Board) {
 }
 
 pub fn Progress.note_hint(edit self, round: Round, toward: [Digit]) {
+  spec was = old @record(round.number)
+  claim @record(round.number).was_hinted_first() == (was.was_hinted_first() or not was.has(:won))
+  claim every star: Star { @record(round.number).has(star) == was.has(star) }
+  claim every other: RoundNumber {
+    other == round.number or @record(other) == old @record(other)
+  }
+
   edit record = @records.get_or_insert(round.number, Record {})
   answer = round.write(toward)
   if not record.found.has(answer) and not record.hinted.has(answer) { record.hinted.push(answer) }

@@ -29,3 +29,42 @@ test "a hint toward an answer that's already been found costs no star" {
   progress.note_hint(round, [3, 1, 2])
   expect progress.record(3).star_count() == 3
 }
+
+// The first two rounds have two answers and three, so a hint can lead toward one that isn't made.
+type EarlyRound = Int where 1 <= it <= 2
+type Choice = Int where 0 <= it <= 2
+type Step = hint(EarlyRound, Choice) | win(EarlyRound, Choice) | clear(EarlyRound) | reload
+
+test "a round has \"No hints\" exactly when a win came before any hint" (steps: List<Step>) {
+  rounds = [Round(1), Round(2)]
+  wins = rounds.map(round => solver.solve(round.empty_board, round.answers))
+  var progress = Progress(), is_win_first = Map<Int, Bool>()
+  for step in steps {
+    match step {
+      :hint(number, choice) => {
+        round = rounds[number - 1]
+        progress.note_hint(round, round.answers[choice % round.answers.size])
+        if not is_win_first.has(number) { is_win_first[number] = false }
+      }
+      :win(number, choice) => {
+        round = rounds[number - 1]
+        progress.note(round, wins[number - 1][choice % round.answers.size].board)
+        if not is_win_first.has(number) { is_win_first[number] = true }
+      }
+      :clear(number) => progress.note(rounds[number - 1], rounds[number - 1].empty_board)
+      :reload => progress = json.decode_saved<Progress>(json.encode(progress))
+    }
+
+    for number in 1..=2 {
+      expect progress.record(number).has(:unaided) == (is_win_first.get(number) == true)
+    }
+  }
+}
+
+test "\"Every answer\" is kept, though a round has answers that it didn't have when that was saved" {
+  round = Round(2)
+  var progress = Progress()
+  progress.records[2] = Record { found: ["1 < 7"], has_found_all: true }
+  progress.note(round, solver.solve(round.empty_board, round.answers)[0].board)
+  expect progress.record(2).has(:complete)
+}
