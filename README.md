@@ -21,7 +21,14 @@ It's written in Stet, whose pages are experimental, and it has been tried only i
 | Flip it | Right-click it, or press Flip | F |
 | Take it off | Drag it away, or press Put back | Backspace |
 
-A piece that doesn't fit lies loose where it was dropped, and counts for nothing until it's turned or moved so that it does. Hint places one piece, or takes off one that's in the way, and leads toward an answer that you haven't found. A round has three stars: for winning, for an answer that no hint led toward, and for finding every answer.
+A piece that doesn't fit lies loose where it was dropped, and counts for nothing until it's turned or moved so that it does. Hint places one piece, or takes off one that's in the way, and leads toward an answer that you haven't found.
+
+A round has three stars: "Won", "No hints" and "Every answer". A star that you've earned is never taken away.
+
+- A round earns "No hints" exactly when it's first won before any hint has been taken in it. That goes by when the hint was taken, however little it helped, so one that takes a piece off counts like one that places a piece.
+- Once a hint has come before the first win, no later answer earns that star. Undo, Clear, a reload and a visit to another round don't wipe the hint out.
+- Hints after the first win cost nothing, and a hint never affects another round.
+- Progress that an earlier version of the page saved keeps all of its answers and stars. A saved round that has had a hint, and lacks "No hints", can't earn it.
 
 ## The rules
 
@@ -48,12 +55,18 @@ These hold for every board, in any call that returns. The claims are in site/src
 - The board is judged correct exactly when every piece is placed, every position reads as a digit, and those digits make the statement true. Each kind of statement is checked against its arithmetic, written out in full.
 - A position offers a digit exactly when all of its lit bars are in that digit's form. So a digit that could be reached by adding pieces is never ruled out.
 
+These hold for any saved progress, in any call that returns. Their claims are in site/src/game/progress.stet.
+
+- Recording a move or a hint never takes away a star or an answer, and changes no other round's record.
+- A round gains "No hints" exactly when a win is recorded with no hint recorded before its first win. Once a hint has been recorded first, nothing that's recorded later gives it that star.
+
 ## What's only tested
 
 - The facts that those proofs start from: the table of forms, where the bars and gaps are, and that a wire's bars follow its bends.
 - That the count of a round's answers is complete. The search is compared with trying every placement on small boards, and on large ones it has to find the statement that was cut up. Each answer that it reports is checked by the board's own verdict, on every call.
 - That every round can be won, and that hints lead to a win from any position. An encore is dealt only once the search has found an answer to it.
-- Everything on the screen: that wires are drawn on the bars that they count for, the signs and small digits, dragging, touch, keys, undo, stars, saving and the layout at four window sizes. The tests check which notes are played, but not how they sound.
+- That the page records each hint and each win, and that the record lasts through a reload and is shared between tabs.
+- Everything on the screen: that wires are drawn on the bars that they count for, the signs and small digits, dragging, touch, keys, undo, the stars that are shown, saving and the layout at four window sizes. The tests check which notes are played, but not how they sound.
 
 ## The code
 

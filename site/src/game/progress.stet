@@ -7,12 +7,13 @@ import ./rounds { Round, RoundNumber, show_length }
 
 pub table Star | label: Str     | meaning: Str {
   won          | "Won"          | "Light up any true statement."
-  unaided      | "No hints"     | "Find an answer that no hint led toward."
+  unaided      | "No hints"     | "Win the round before you take any hint in it."
   complete     | "Every answer" | "Find all that the pieces can make."
 }
 
 // `found` has the answers as they're written, in the order that they were found. `hinted` has those
-// that a hint led toward before then.
+// that can't earn "No hints". A hint before the first win puts one there, and every answer that's
+// found after such a hint joins it, since nobody can tell which of them it helped with.
 pub data Record is Json {
   spots: List<Spot?> = [],
   found: List<Text> = [],
@@ -85,8 +86,9 @@ pub fn Progress.note(edit self, round: Round, board: Board) {
   record.spots = board.spots
   :correct(digits) = board.verdict() else return
   answer = board.question.write(digits)
+  if record.was_hinted_first() and not record.hinted.has(answer) { record.hinted.push(answer) }
   if not record.found.has(answer) { record.found.push(answer) }
-  record.has_found_all = record.unfound(round).is_empty()
+  if record.unfound(round).is_empty() { record.has_found_all = true }
 }
 
 pub fn Progress.note_hint(edit self, round: Round, toward: [Digit]) {
@@ -99,7 +101,7 @@ pub fn Progress.note_hint(edit self, round: Round, toward: [Digit]) {
 
   edit record = @records.get_or_insert(round.number, Record {})
   answer = round.write(toward)
-  if not record.found.has(answer) and not record.hinted.has(answer) { record.hinted.push(answer) }
+  if not record.has(:won) and not record.hinted.has(answer) { record.hinted.push(answer) }
 }
 
 pub fn Progress.show_star_count(self) -> Int {

@@ -39,6 +39,11 @@ pub view Help(on.close) {
       <ul>
         for star in Star.all { <li><strong>"{star.label}."</strong> " {star.meaning}"</li> }
       </ul>
+      <p>
+        "“No hints” goes by when a hint was taken, however little it helped, even if it only took a "
+        "piece off. After a hint before the round’s first win, no answer earns that star, and Undo, "
+        "Clear or a reload won’t change that. Hints after the first win cost nothing."
+      </p>
     </div>
   </Panel>
 }

@@ -10,3 +10,10 @@ test "the help draws the ten forms, and lists the keys" with test_tabs {
   tab.click("Close")
   expect not tab.is_visible(role(:dialog))
 }
+
+test "the help gives the rule for \"No hints\"" with test_tabs {
+  tab = open_tab("/")
+  tab.click("How to play")
+  expect tab.has_text(css(".help"), "No hints. Win the round before you take any hint in it.")
+  expect tab.has_text(css(".help"), "goes by when a hint was taken, however little it helped")
+}

@@ -12,7 +12,7 @@ test "a win with no hint earns two stars, and the last answer earns the third" {
   expect earned(tab) == ["Won", "No hints", "Every answer"]
 }
 
-test "a hint still counts after an undo and a reload, but only against its own answer" {
+test "a hint still counts after an undo and a reload, and against every answer" {
   tab = open_tab("/")
   press_keys(tab, "h ctrl+z")
   tab.reload()
@@ -21,7 +21,7 @@ test "a hint still counts after an undo and a reload, but only against its own a
   tab.click("Find another")
   tab.reload()
   press_keys(tab, first_round_keys)
-  expect earned(tab).size == 3
+  expect earned(tab) == ["Won", "Every answer"]
 }
 
 test "the picker shows each round's stars, and opens the one that's picked" {
