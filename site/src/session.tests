@@ -1,6 +1,7 @@
 import test_tabs { css, open_blank_tab, open_tab }
 import ./page_helpers {
-  Silence, anything, candidates, first_round_keys, one_below_three, press_keys, remark,
+  Silence, anything, candidates, earned, first_round_keys, one_below_three, piece, press_keys,
+  remark,
 }
 import ./sound { Speaker }
 
@@ -100,4 +101,16 @@ test "hints lead to an answer that hasn't been found" {
   expect remark(tab) == "Try that one there. You’re on the way to a new answer."
   press_keys(tab, "h h h")
   expect tab.texts(css(".answers li")) == ["1 + 7 = 8", "3 + 4 = 7"]
+}
+
+// The other tests of the deal run as native code, and the page runs as JavaScript.
+test "the page deals the last encore as the rules do, and hints find all of its answers" {
+  set_time_limit(120s)
+  tab = open_tab("/?round=9999")
+  expect tab.name_of(piece(1)) == "Piece 1: right, right, up, link up, up, left. Not placed."
+  expect tab.name_of(piece(7)) == "Piece 7: left, down, link left, left, down. Not placed."
+  for _ in 0..4 { press_keys(tab, "c" + " h".repeat(9)) }
+  expect tab.texts(css(".answers li"))
+    == ["67 − 31 = 36", "69 − 12 = 57", "69 − 57 = 12", "96 − 71 = 25"]
+  expect earned(tab) == ["Won", "Every answer"]
 }
