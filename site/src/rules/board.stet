@@ -43,6 +43,7 @@ pub proof fn pieces_never_fold(wire: Wire, spot: Spot, earlier: Size, later: Siz
 }
 
 pub fn Board.new(question: Question, take wires: List<Wire>) -> Board {
+  claim result.question == question and result.wires == wires
   claim result.spots.all(spot => spot is none)
 
   spots = List<Spot?>.filled(wires.size, none)

@@ -27,7 +27,12 @@ pub table is_in_form(bar: Bar, digit: Digit) -> Bool {
   _            | _                          => true
 }
 
-pub fn form(digit: Digit) -> List<Bar> { Bar.all.filter(bar => is_in_form(bar, digit)) }
+pub fn form(digit: Digit) -> List<Bar> {
+  // The small digits on the page are drawn from this, so they're the forms that count.
+  claim every bar: Bar { result.has(bar) == is_in_form(bar, digit) }
+
+  Bar.all.filter(bar => is_in_form(bar, digit))
+}
 
 // The digit that these bars spell, if they spell one.
 pub fn read(lit: [Bar]) -> Digit? {

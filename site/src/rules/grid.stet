@@ -18,6 +18,12 @@ pub fn bar_point(position: Position, bar: Bar) -> Point {
   Point { x: position * digit_pitch + bar.x, y: bar.y }
 }
 
+// Lighting one bar never lights another, in its own digit or any other.
+pub proof fn bars_are_apart(position: Position, bar: Bar, other_position: Position, other: Bar) {
+  require bar_point(position, bar) == bar_point(other_position, other)
+  claim position == other_position and bar == other
+}
+
 // The reverse of `bar_point`, for a point that's known to be on a bar.
 pub fn bar_at(point: Point) -> (Position, Bar) {
   claim bar_point(result.0, result.1) == point
@@ -37,6 +43,15 @@ pub fn is_bar(point: Point, digit_count: DigitCount) -> Bool {
 
 // Whether this is midway between two joints of neighboring digits.
 pub fn is_gap(point: Point, digit_count: DigitCount) -> Bool {
+  // A gap is level with a digit's top, middle or bottom bar, and midway from it to the next
+  // digit's.
+  claim result == any position in 1..digit_count {
+    any bar in [Bar.top, :middle, :bottom] {
+      point.y == bar.y
+        and 2 * point.x == bar_point(position - 1, bar).x + bar_point(position, bar).x
+    }
+  }
+
   0 <= point.x < (digit_count - 1) * digit_pitch
     and point.x % digit_pitch == 3
     and point.y is 0 | 2 | 4
@@ -49,6 +64,8 @@ pub type Turns = Int where 0 <= it <= 3
 pub data Pose is Json { turns: Turns = 0, is_flipped: Bool = false }
 
 pub const all_poses: List<Pose> = List.filled_by(8, i => Pose { turns: i % 4, is_flipped: i >= 4 })
+
+pub proof fn no_pose_is_left_out(pose: Pose) { claim all_poses.has(pose) }
 
 pub fn Pose.apply(self, point: Point) -> Point {
   turned = match @turns {
@@ -77,6 +94,11 @@ pub data Spot is Json { pose: Pose = Pose {}, column: Column, row: Row }
 pub fn Spot.apply(self, point: Point) -> Point {
   posed = @pose.apply(point)
   Point { x: posed.x + 2 * @column, y: posed.y + 2 * @row }
+}
+
+// A link can't lie on a bar, so it never covers or lights one.
+pub proof fn gaps_are_not_bars(point: Point, digit_count: DigitCount) {
+  claim not (is_gap(point, digit_count) and is_bar(point, digit_count))
 }
 
 spec fn squared_distance(a: Point, b: Point) -> Int {

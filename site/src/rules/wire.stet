@@ -21,12 +21,43 @@ pub type Wire {
   claim every later in 0..@bars.size {
     every earlier in 0..later { @bars[earlier] != @bars[later] }
   }
+  claim are_joined(@strokes, @joints)
+  // Each stroke is a bar or a link, and the wire has no others.
+  claim @bars == middles(@strokes, @joints, is_link: false)
+  claim @links == middles(@strokes, @joints, is_link: true)
+
+// Whether the joints begin at the origin, and each stroke leads a whole bar from one to the next.
+spec fn are_joined(strokes: [Stroke], joints: [Point]) -> Bool {
+  joints.size == strokes.size + 1
+    and joints[0] == Point { x: 0, y: 0 }
+    and every index, stroke in strokes {
+      joints[index + 1].x == joints[index].x + 2 * stroke.heading.dx
+        and joints[index + 1].y == joints[index].y + 2 * stroke.heading.dy
+    }
+}
+
+// The points midway along the strokes of one kind.
+spec fn middles(strokes: [Stroke], joints: [Point], is_link: Bool) -> [Point] {
+  require joints.size == strokes.size + 1
+
+  last = strokes.last() else return []
+  (from, to) = (joints[strokes.size - 1], joints[strokes.size])
+  earlier = middles(strokes[..strokes.size - 1], joints[..strokes.size], is_link)
+  if last.is_link != is_link { return earlier }
+  earlier + [Point { x: (from.x + to.x) / 2, y: (from.y + to.y) / 2 }]
+}
 
 // Returns none if the wire would run back over one of its own bars.
 pub fn Wire.bend(strokes: [Stroke]) -> Wire? {
+  claim if result is some(wire) { wire.strokes == strokes }
+
   var end = Point { x: 0, y: 0 }
   var joints: List<Point> = [end], bars = List<Point>(), links = List<Point>()
-  for stroke in strokes {
+  for done, stroke in strokes {
+    invariant are_joined(strokes[..done], joints) and end == joints[done]
+    invariant bars == middles(strokes[..done], joints, is_link: false)
+    invariant links == middles(strokes[..done], joints, is_link: true)
+
     middle = stroke.heading.step_from(end)
     end = stroke.heading.cross_from(end)
     joints.push(end)
@@ -60,6 +91,8 @@ pub fn Heading.cross_from(self, joint: Point) -> Point { @step_from(@step_from(j
 
 // The way that this heads once its wire is in the pose.
 pub fn Heading.posed(self, pose: Pose) -> Heading {
+  claim Point { x: result.dx, y: result.dy } == pose.apply(Point { x: @dx, y: @dy })
+
   step = pose.apply(Point { x: @dx, y: @dy })
   Heading.all.first_where(it => it.dx == step.x and it.dy == step.y)
     else panic("a pose keeps to the grid")
