@@ -24,6 +24,8 @@ pub type Board {
 
 // Whether each of the wire's bars is on a bar of the display, and each link is across a gap.
 pub fn lines_up(question: Question, wire: Wire, spot: Spot) -> Bool {
+  claim never panics
+
   wire.bars.all(bar => is_bar(spot.apply(bar), question.digit_count()))
     and wire.links.all(link => is_gap(spot.apply(link), question.digit_count()))
 }

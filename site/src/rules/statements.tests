@@ -15,3 +15,11 @@ test "the list has just the true statements" {
 
 expect true_statements(:small_sum).size == 55
 expect true_statements(:four_rising).size == 210
+
+// An answer is saved as it's written, so finding one of two that looked alike would count for both.
+test "no two true statements are written alike" {
+  for question in Question.all {
+    statements = true_statements(question)
+    expect Set.of(statements.map(digits => question.write(digits))).size == statements.size
+  }
+}

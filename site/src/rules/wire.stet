@@ -21,10 +21,17 @@ pub type Wire {
   claim every later in 0..@bars.size {
     every earlier in 0..later { @bars[earlier] != @bars[later] }
   }
+  claim not @bars.is_empty()
+  // So placing a wire can't overflow.
+  claim every point in @bars + @links { is_within(point, 2 * @strokes.size) }
   claim are_joined(@strokes, @joints)
   // Each stroke is a bar or a link, and the wire has no others.
   claim @bars == middles(@strokes, @joints, is_link: false)
   claim @links == middles(@strokes, @joints, is_link: true)
+
+spec fn is_within(point: Point, reach: Int) -> Bool {
+  -reach <= point.x <= reach and -reach <= point.y <= reach
+}
 
 // Whether the joints begin at the origin, and each stroke leads a whole bar from one to the next.
 spec fn are_joined(strokes: [Stroke], joints: [Point]) -> Bool {
@@ -39,6 +46,11 @@ spec fn are_joined(strokes: [Stroke], joints: [Point]) -> Bool {
 // The points midway along the strokes of one kind.
 spec fn middles(strokes: [Stroke], joints: [Point], is_link: Bool) -> [Point] {
   require joints.size == strokes.size + 1
+  claim if strokes.is_empty() { result.is_empty() }
+  claim if strokes.first()?.is_link == is_link {
+    result.first()
+      == Point { x: (joints[0].x + joints[1].x) / 2, y: (joints[0].y + joints[1].y) / 2 }
+  }
 
   last = strokes.last() else return []
   (from, to) = (joints[strokes.size - 1], joints[strokes.size])
@@ -47,7 +59,15 @@ spec fn middles(strokes: [Stroke], joints: [Point], is_link: Bool) -> [Point] {
   earlier + [Point { x: (from.x + to.x) / 2, y: (from.y + to.y) / 2 }]
 }
 
-// Returns none if the wire would run back over one of its own bars.
+// A wire can't be anywhere without its start, since that's half a bar from a bar or a link.
+pub proof fn starts_beside_a_middle(wire: Wire) {
+  claim any heading: Heading {
+    wire.bars.has(Point { x: heading.dx, y: heading.dy })
+      or wire.links.has(Point { x: heading.dx, y: heading.dy })
+  }
+}
+
+// Returns none if the wire would run back over one of its own bars, or would have none.
 pub fn Wire.bend(strokes: [Stroke]) -> Wire? {
   claim if result is some(wire) { wire.strokes == strokes }
 
@@ -55,6 +75,8 @@ pub fn Wire.bend(strokes: [Stroke]) -> Wire? {
   var joints: List<Point> = [end], bars = List<Point>(), links = List<Point>()
   for done, stroke in strokes {
     invariant are_joined(strokes[..done], joints) and end == joints[done]
+    invariant is_within(end, 2 * done)
+      and every point in bars + links { is_within(point, 2 * done) }
     invariant bars == middles(strokes[..done], joints, is_link: false)
     invariant links == middles(strokes[..done], joints, is_link: true)
 
@@ -65,6 +87,7 @@ pub fn Wire.bend(strokes: [Stroke]) -> Wire? {
     if stroke.is_link { links.push(middle) } else { bars.push(middle) }
   }
 
+  if bars.is_empty() { return none }
   Wire { strokes, joints, bars, links }
 }
 

@@ -14,3 +14,4 @@ test "a wire can close a loop, but can't double back" {
 }
 
 expect Wire.parse("RX") is none
+expect Wire.parse("") is none and Wire.parse("r") is none
