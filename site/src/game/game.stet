@@ -30,8 +30,24 @@ pub type Game {
   pub readonly settled: Board,
   history: undo.History<Board> = undo.History<Board>.new(),
 }
+  claim every pub method {
+    if old @is_in_step() { @is_in_step() }
+  }
+  // A move changes no piece but the selected one, and never the question or a piece's shape.
+  claim every pub method except [clear, undo, redo] {
+    if old @is_in_step() { @settled.differs_only_in(old @settled, @selected) }
+  }
+
+// The board that's shown is the one that's saved, apart from a piece that's being dragged. This is
+// false partway through a move, so it's a claim of `new` and of each move, and not of the type.
+pub spec fn Game.is_in_step(self) -> Bool {
+  if @grip is none { return @board == @settled }
+  @selected is not none and @aim is not none and @board.differs_only_in(@settled, @selected)
+}
 
 pub fn Game.new(board: Board) -> Game {
+  claim result.is_in_step() and result.board == board
+
   Game { board, poses: List.filled(board.wires.size, Pose {}), settled: board }
 }
 
@@ -51,7 +67,13 @@ pub fn Game.whereabouts(self, piece: Int) -> Whereabouts {
 }
 
 // The spot that the selected piece would take if it were let go now.
-pub fn Game.landing(self) -> Spot? { @nearest_spot(@board) }
+pub fn Game.landing(self) -> Spot? {
+  claim if result is some(spot) {
+    @selected is some(piece) and spot.pose == @pose(piece) and @board.fits(piece, spot)
+  }
+
+  @nearest_spot(@board)
+}
 
 fn Game.nearest_spot(self, board: Board) -> Spot? {
   (piece, aim) = (try @selected, try @aim)
@@ -69,6 +91,8 @@ pub fn Game.misfit(self) -> Misfit? {
 
 // A piece that was lying loose goes back to the tray once something else is selected.
 pub fn Game.select(edit self, piece: Int?) {
+  claim @selected == piece and @settled == old @settled
+
   if @selected == piece { return }
   @cancel_drag()
   @selected = piece
@@ -78,6 +102,8 @@ pub fn Game.select(edit self, piece: Int?) {
 // A piece on the display is held where it was pressed, and one from the tray by its center. `rise`
 // raises it, so that a finger doesn't hide it.
 pub fn Game.pick_up(edit self, piece: Int, pointer: Vector, rise: F64 = 0.0) {
+  claim @selected == piece and @is_dragging() and @settled == old @settled
+
   @select(piece)
   place = match @whereabouts(piece) {
     :in_tray => pointer.minus(Vector { x: 0.0, y: rise })
@@ -94,6 +120,13 @@ pub fn Game.drag_to(edit self, pointer: Vector) {
 }
 
 pub fn Game.drop(edit self) {
+  claim @selected == old @selected and not @is_dragging()
+
+  // A piece lands where its outline was.
+  claim if old @is_dragging() and old @landing() is some(spot) and @selected is some(piece) {
+    @settled.spots[piece] == spot
+  }
+
   if not @is_dragging() { return }
   @grip = none
   @set_down()
@@ -101,6 +134,8 @@ pub fn Game.drop(edit self) {
 
 // Puts the dragged piece back where it was placed, or else in the tray.
 pub fn Game.cancel_drag(edit self) {
+  claim @selected == old @selected and not @is_dragging() and @settled == old @settled
+
   if not @is_dragging() { return }
   @board = @settled
   @grip = none
@@ -122,10 +157,16 @@ pub fn Game.tap_stage(edit self, place: Vector) {
 }
 
 pub fn Game.turn(edit self) {
+  claim @selected == old @selected
+  claim if @selected is some(piece) { @pose(piece) == (old self).pose(piece).turned() }
+
   if @selected is some(piece) { @change_pose(piece, @pose(piece).turned()) }
 }
 
 pub fn Game.flip(edit self) {
+  claim @selected == old @selected
+  claim if @selected is some(piece) { @pose(piece) == (old self).pose(piece).flipped() }
+
   if @selected is some(piece) { @change_pose(piece, @pose(piece).flipped()) }
 }
 
@@ -138,6 +179,9 @@ fn Game.change_pose(edit self, piece: Int, pose: Pose) {
 
 // Returns the selected piece to the tray.
 pub fn Game.put_back(edit self) {
+  claim @selected == old @selected
+  claim if @selected is some(piece) { @whereabouts(piece) is :in_tray }
+
   piece = @selected else return
   @cancel_drag()
   @lift(piece)
@@ -148,6 +192,19 @@ pub fn Game.put_back(edit self) {
 // Moves the selected piece to the next or the previous spot that it fits, as it's now turned.
 // Returns false if there's none.
 pub fn Game.step(edit self, is_forward: Bool) -> Bool {
+  claim @selected == old @selected
+  claim if @selected is some(piece) and not old @is_dragging() {
+    @pose(piece) == (old self).pose(piece)
+  }
+
+  claim if @selected is some(piece) {
+    if result {
+      @board.spots[piece] is not none
+    } else {
+      every spot: Spot { spot.pose != @pose(piece) or not @board.fits(piece, spot) }
+    }
+  }
+
   piece = @selected else return false
   @cancel_drag()
   spots = open_spots(@board, piece, @pose(piece))
@@ -165,6 +222,14 @@ pub fn Game.step(edit self, is_forward: Bool) -> Bool {
 
 // The piece is left selected, so that the player can see which one it was.
 pub fn Game.follow(edit self, advice: Advice) {
+  claim if old @is_in_step() {
+    match advice {
+      :place(piece, spot) =>
+        @selected == piece and (@board.spots[piece] == spot or not (old @settled).fits(piece, spot))
+      :take_off(piece) => @selected == piece and @board.spots[piece] is none
+    }
+  }
+
   @select(none)
   match advice {
     :place(piece, spot) => {
@@ -182,6 +247,9 @@ pub fn Game.follow(edit self, advice: Advice) {
 
 // Returns every piece to the tray.
 pub fn Game.clear(edit self) {
+  claim if old @is_in_step() { @board.is_same_puzzle(old @board) }
+  claim every spot in @board.spots { spot is none }
+
   @select(none)
   for piece in 0..@board.wires.size { @lift(piece) }
   @settle()

@@ -1,4 +1,6 @@
 import ../rules/helpers { at, board_of }
+import ../rules/hints
+import ../rules/statements { true_statements }
 
 fn place(x: F64, y: F64) -> Vector { Vector { x, y } }
 
@@ -149,6 +151,7 @@ type Move =
   | flip
   | step(Bool)
   | put_back
+  | hint
   | clear
   | undo
   | redo
@@ -165,6 +168,9 @@ fn Game.make(edit self, move: Move) {
     :flip => @flip()
     :step(is_forward) => _ = @step(is_forward)
     :put_back => @put_back()
+    :hint => if hints.hint(@settled, true_statements(:two_rising)) is some(hint) {
+      @follow(hint.advice)
+    }
     :clear => @clear()
     :undo => @undo()
     :redo => @redo()
@@ -187,4 +193,25 @@ test "after any moves, no piece is stuck in the air, and undo leads back to the 
   game.cancel_drag()
   while game.can_undo() { game.undo() }
   expect game.board.placed_count() == 0
+}
+
+// Undo and Redo are a library's, so no claim says which board they bring back.
+test "Undo and Redo step through just the boards that the moves have left" (moves: List<Move>) {
+  var game = Game(board_of(:two_rising, "RrDD UR LD"))
+  var boards: List<Board> = [game.board], current = 0
+  for move in moves {
+    game.make(move)
+    if move is :undo {
+      current = max(current - 1, 0)
+    } else if move is :redo {
+      current = min(current + 1, boards.size - 1)
+    } else if game.settled != boards[current] {
+      current += 1
+      boards.truncate(current)
+      boards.push(game.settled)
+    }
+
+    expect game.settled == boards[current]
+    expect game.can_undo() == (current > 0) and game.can_redo() == (current < boards.size - 1)
+  }
 }

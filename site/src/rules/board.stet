@@ -44,6 +44,16 @@ pub proof fn pieces_never_fold(wire: Wire, spot: Spot, earlier: Size, later: Siz
   claim spot.apply(wire.bars[earlier]) != spot.apply(wire.bars[later])
 }
 
+pub spec fn Board.is_same_puzzle(self, other: Board) -> Bool {
+  @question == other.question and @wires == other.wires
+}
+
+// Whether the two boards differ in nothing but where that piece is.
+pub spec fn Board.differs_only_in(self, other: Board, moved: Int?) -> Bool {
+  @is_same_puzzle(other)
+    and every piece in 0..@wires.size { moved == piece or @spots[piece] == other.spots[piece] }
+}
+
 pub fn Board.new(question: Question, take wires: List<Wire>) -> Board {
   claim result.question == question and result.wires == wires
   claim result.spots.all(spot => spot is none)
