@@ -34,12 +34,25 @@ fn Record.was_hinted_first(self) -> Bool { not @hinted.is_empty() and not @has(:
 
 pub fn Record.star_count(self) -> Int { Star.all.count(star => @has(star)) }
 
+spec fn Record.has_each_answer(self, round: Round) -> Bool {
+  every answer in round.answers { @found.has(round.write(answer)) }
+}
+
 pub fn Record.unfound(self, round: Round) -> List<List<Digit>> {
+  claim every answer: List<Digit> {
+    result.has(answer) == (round.answers.has(answer) and not @found.has(round.write(answer)))
+  }
+
   round.answers.filter(answer => not @found.has(round.write(answer)))
 }
 
 // Hints lead to a new answer, for as long as there is one.
 pub fn Record.wanted(self, round: Round) -> List<List<Digit>> {
+  claim result.is_empty() == round.answers.is_empty()
+  claim every answer in result {
+    round.answers.has(answer) and (@has_each_answer(round) or not @found.has(round.write(answer)))
+  }
+
   unfound = @unfound(round)
   if unfound.is_empty() { round.answers } else { unfound }
 }
@@ -77,6 +90,18 @@ pub fn Progress.note(edit self, round: Round, board: Board) {
   claim @record(round.number).has(:won) == (was.has(:won) or is_win)
   claim @record(round.number).has(:unaided)
     == (was.has(:unaided) or (is_win and not was.was_hinted_first()))
+  claim @record(round.number).has(:complete)
+    == (was.has(:complete) or (is_win and @record(round.number).has_each_answer(round)))
+
+  // The only answer that's ever added is the one on the board, and it's added once.
+  claim @record(round.number).found
+    == if board.verdict() is :correct(digits) and not was.found.has(board.question.write(digits)) {
+      was.found + [board.question.write(digits)]
+    } else {
+      was.found
+    }
+
+  claim @record(round.number).spots == board.spots
   claim @record(round.number).was_hinted_first() == was.was_hinted_first()
   claim every other: RoundNumber {
     other == round.number or @record(other) == old @record(other)
@@ -95,6 +120,7 @@ pub fn Progress.note_hint(edit self, round: Round, toward: [Digit]) {
   spec was = old @record(round.number)
   claim @record(round.number).was_hinted_first() == (was.was_hinted_first() or not was.has(:won))
   claim every star: Star { @record(round.number).has(star) == was.has(star) }
+  claim @record(round.number).found == was.found and @record(round.number).spots == was.spots
   claim every other: RoundNumber {
     other == round.number or @record(other) == old @record(other)
   }
@@ -125,8 +151,25 @@ pub fn Progress.encores(self) -> List<RoundNumber> {
 // The board as it was left. Saved spots are placed by the rules like any others, so those that
 // were damaged are left in the tray.
 pub fn Progress.board(self, round: Round) -> Board {
+  spec saved_spots = @record(round.number).spots
+  claim result.is_same_puzzle(round.empty_board)
+
+  // Whatever board of this round was kept comes back, with every piece where it was.
+  claim every kept: Board {
+    if kept.is_same_puzzle(round.empty_board) and kept.spots == saved_spots { result == kept }
+  }
+
   var board = round.empty_board
   for piece, saved in @record(round.number).spots {
+    invariant board.is_same_puzzle(round.empty_board)
+    invariant every kept: Board {
+      if kept.is_same_puzzle(board) and kept.spots == saved_spots {
+        every other in 0..board.wires.size {
+          board.spots[other] == if other < piece { kept.spots[other] } else { none }
+        }
+      }
+    }
+
     if piece < board.wires.size and saved is some(spot) { _ = board.place(piece, spot) }
   }
 

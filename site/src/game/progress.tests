@@ -68,3 +68,37 @@ test "\"Every answer\" is kept, though a round has answers that it didn't have w
   progress.note(round, solver.solve(round.empty_board, round.answers)[0].board)
   expect progress.record(2).has(:complete)
 }
+
+// The last answer has to be the one that earns it, whatever their order and however they repeat.
+test "a round has \"Every answer\" exactly when each has been on the board" (steps: List<Step>) {
+  rounds = [Round(1), Round(2)]
+  wins = rounds.map(round => solver.solve(round.empty_board, round.answers))
+  written: List<List<Text>> = [["1 + 7 = 8", "3 + 4 = 7"], ["1 < 2", "1 < 3", "1 < 5"]]
+  var progress = Progress(), found: List<List<Text>> = [[], []]
+  for step in steps {
+    match step {
+      :hint(number, _) => progress.note_hint(rounds[number - 1], rounds[number - 1].answers[0])
+      :win(number, choice) => {
+        (index, which) = (number - 1, choice % written[number - 1].size)
+        progress.note(rounds[index], wins[index][which].board)
+        if not found[index].has(written[index][which]) { found[index].push(written[index][which]) }
+      }
+      :clear(number) => progress.note(rounds[number - 1], rounds[number - 1].empty_board)
+      :reload => progress = json.decode_saved<Progress>(json.encode(progress))
+    }
+
+    for index in 0..2 {
+      record = progress.record(index + 1)
+      expect record.found == found[index]
+      expect record.has(:complete) == (found[index].size == written[index].size)
+    }
+  }
+}
+
+test "the show's tally leaves out the encores, and there's always a fresh one until the last" {
+  var progress = Progress()
+  for number in [17, 15, 16, 19] { progress.records[number] = Record { found: ["1 < 2"] } }
+  expect progress.show_star_count() == 2 and progress.encores() == [16, 17, 18, 19]
+  for number in 16..=9999 { progress.records[number] = Record {} }
+  expect progress.encores() == List.filled_by(9984, index => RoundNumber(16 + index))
+}

@@ -37,9 +37,16 @@ const encore_questions: List<Question> = [
 ]
 
 // `answers` has every true statement that the pieces can make.
-pub data Round { number: RoundNumber, empty_board: Board, answers: List<List<Digit>> }
+pub type Round {
+  pub readonly number: RoundNumber,
+  pub readonly empty_board: Board,
+  pub readonly answers: List<List<Digit>>,
+}
+  claim every spot in @empty_board.spots { spot is none }
 
 pub fn Round.new(number: RoundNumber) -> Round {
+  claim result.number == number and result.empty_board.question == question_of(number)
+
   question = question_of(number)
   empty_board = match scripts.get(number - 1) {
     some(script) => Board(question, script.wires.words().list().map(parse_wire))

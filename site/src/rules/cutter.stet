@@ -15,6 +15,8 @@ const longest_wire = 5
 
 // The same seed always gives the same puzzle.
 pub fn make_puzzle(question: Question, seed: Int) -> Board {
+  claim result.question == question and every spot in result.spots { spot is none }
+
   var rng = random.new(seed)
 
   // A statement with a zero in it is mostly a dull one, such as 5 + 0 = 5. Those are still
