@@ -1,4 +1,6 @@
+import ./game/game { Game }
 import ./game/rounds
+import ./rules/hints
 import ./session
 import ./sound { Speaker, WebAudio }
 import ./views/controls { Controls, handle_key }
@@ -6,6 +8,10 @@ import ./views/stage { Stage }
 import ./views/top_bar { TopBar }
 
 with Speaker = WebAudio {}
+
+// There's no way to a hint but the one that records it.
+claim never uses hints.hint except [session.give_hint]
+claim never uses Game.follow except [session.give_hint]
 
 view Page() {
   <main class="studio dark" on.keydown={handle_key(event)}>

@@ -23,6 +23,13 @@ pub live board = @game.board
 pub live is_won = @board.verdict() is :correct(_)
 pub live record = @progress.record(@round.number)
 
+// The board that's played, and so the one that's recorded, is the round's own.
+tested claim @board.question == @round.empty_board.question
+  and @board.wires == @round.empty_board.wires
+
+// A win that lights up has been recorded.
+tested claim if @board.verdict() is :correct(digits) { @record.found.has(@round.write(digits)) }
+
 // Something that the host says in place of the usual remark, until the next move.
 var aside: Remark? = none
 pub live remark = @aside else host.remark(@game)

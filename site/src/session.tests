@@ -1,7 +1,7 @@
 import test_tabs { css, open_blank_tab, open_tab }
 import ./page_helpers {
-  Silence, anything, candidates, earned, first_round_keys, one_below_three, piece, press_keys,
-  remark,
+  Silence, anything, candidates, earned, first_round_keys, one_below_three, piece, point_in_tray,
+  point_on_display, press_keys, remark,
 }
 import ./sound { Speaker }
 
@@ -113,4 +113,24 @@ test "the page deals the last encore as the rules do, and hints find all of its 
   expect tab.texts(css(".answers li"))
     == ["67 − 31 = 36", "69 − 12 = 57", "69 − 57 = 12", "96 − 71 = 25"]
   expect earned(tab) == ["Won", "Every answer"]
+}
+
+test "hints go on leading to a win once every answer has been found" {
+  tab = open_tab("/?round=3")
+  press_keys(tab, "h h h h c h")
+  expect remark(tab) == "Try that one there. You’re on the way to an answer."
+  press_keys(tab, "h h h")
+  expect remark(tab) == "3 − 1 = 2 is correct!" and tab.is_visible("1 of 1 answer found")
+}
+
+test "a hint in the middle of a drag goes by the board as it was before the drag" {
+  tab = open_tab("/?round=3")
+  press_keys(tab, "h h h h backspace")
+  point_in_tray(tab, 1)
+  tab.pointer_down()
+  point_on_display(tab, 0.5, 0.5)
+  expect tab.count(css(".dragged")) == 1
+  tab.press("h")
+  tab.pointer_up()
+  expect remark(tab) == "3 − 1 = 2 is correct!" and tab.count(css(".dragged")) == 0
 }

@@ -41,6 +41,25 @@ test "a hint that takes a piece off costs the star too" {
   expect found(tab) == ["1 < 3"] and earned(tab) == ["Won"]
 }
 
+test "a first hint that places the last piece costs the star, as it comes before the win" {
+  tab = open_tab("/")
+  press_keys(tab, first_round_keys.replace("4 right", "h"))
+  expect found(tab) == ["3 + 4 = 7"] and earned(tab) == ["Won"]
+}
+
+test "two tabs on one round earn \"Every answer\" between them" {
+  set_time_limit(120s)
+  (one, other) = (open_tab("/?round=2"), open_tab("/?round=2"))
+  press_keys(one, one_below_three)
+  press_keys(other, one_below_three + " f")
+  expect earned(other) == ["Won", "No hints"]
+  press_keys(one, "2 f")
+  for tab in [one, other] {
+    expect found(tab) == ["1 < 3", "1 < 2", "1 < 5"]
+    expect earned(tab) == ["Won", "No hints", "Every answer"]
+  }
+}
+
 test "a hint still counts after Undo and a reload" {
   tab = open_tab("/")
   tab.click("Hint")
