@@ -69,7 +69,7 @@ pub fn Game.whereabouts(self, piece: Int) -> Whereabouts {
 // The spot that the selected piece would take if it were let go now.
 pub fn Game.landing(self) -> Spot? {
   claim if result is some(spot) {
-    @selected is some(piece) and spot.pose == @pose(piece) and @board.fits(piece, spot)
+    @selected is some(piece) and spot.pose == @pose(piece) and @board.has_room(piece, spot)
   }
 
   @nearest_spot(@board)
@@ -201,7 +201,9 @@ pub fn Game.step(edit self, is_forward: Bool) -> Bool {
     if result {
       @board.spots[piece] is not none
     } else {
-      every spot: Spot { spot.pose != @pose(piece) or not @board.fits(piece, spot) }
+      every spot: Spot {
+        spot.pose != @pose(piece) or not @board.has_room(piece, spot)
+      }
     }
   }
 
@@ -224,8 +226,8 @@ pub fn Game.step(edit self, is_forward: Bool) -> Bool {
 pub fn Game.follow(edit self, advice: Advice) {
   claim if old @is_in_step() {
     match advice {
-      :place(piece, spot) =>
-        @selected == piece and (@board.spots[piece] == spot or not (old @settled).fits(piece, spot))
+      :place(piece, spot) => @selected == piece
+        and (@board.spots[piece] == spot or not (old @settled).has_room(piece, spot))
       :take_off(piece) => @selected == piece and @board.spots[piece] is none
     }
   }

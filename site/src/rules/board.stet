@@ -30,7 +30,7 @@ pub fn lines_up(question: Question, wire: Wire, spot: Spot) -> Bool {
     and wire.links.all(link => is_gap(spot.apply(link), question.digit_count()))
 }
 
-spec fn are_apart(wire: Wire, spot: Spot?, other_wire: Wire, other_spot: Spot?) -> Bool {
+pub spec fn are_apart(wire: Wire, spot: Spot?, other_wire: Wire, other_spot: Spot?) -> Bool {
   here = spot else return true
   there = other_spot else return true
   every bar in wire.bars {
@@ -54,6 +54,13 @@ pub spec fn Board.differs_only_in(self, other: Board, moved: Int?) -> Bool {
     and every piece in 0..@wires.size { moved == piece or @spots[piece] == other.spots[piece] }
 }
 
+// Whether this is that board, with perhaps some more pieces placed.
+pub spec fn Board.builds_on(self, start: Board) -> Bool {
+  @is_same_puzzle(start) and every piece in 0..@wires.size {
+    start.spots[piece] is none or @spots[piece] == start.spots[piece]
+  }
+}
+
 pub fn Board.new(question: Question, take wires: List<Wire>) -> Board {
   claim result.question == question and result.wires == wires
   claim result.spots.all(spot => spot is none)
@@ -68,11 +75,18 @@ fn Board.covers(self, piece: Int, point: Point) -> Bool {
 }
 
 // Whether the piece could lie there. It's never in its own way.
+pub spec fn Board.has_room(self, piece: Int, spot: Spot) -> Bool {
+  require 0 <= piece < @wires.size
+
+  lines_up(@question, @wires[piece], spot) and every other in 0..@wires.size {
+    other == piece or are_apart(@wires[piece], spot, @wires[other], @spots[other])
+  }
+}
+
 pub fn Board.fits(self, piece: Int, spot: Spot) -> Bool {
-  claim result
-    == (lines_up(@question, @wires[piece], spot) and every other in 0..@wires.size {
-      other == piece or are_apart(@wires[piece], spot, @wires[other], @spots[other])
-    })
+  require 0 <= piece < @wires.size
+  claim never panics
+  claim result == @has_room(piece, spot)
 
   if not lines_up(@question, @wires[piece], spot) { return false }
   for other in 0..@wires.size {
@@ -81,6 +95,12 @@ pub fn Board.fits(self, piece: Int, spot: Spot) -> Bool {
   }
 
   true
+}
+
+// A piece fits where it is on any board that builds on this one.
+pub proof fn fits_on_the_way(now: Board, later: Board, piece: Size, spot: Spot) {
+  require later.builds_on(now), piece < now.wires.size, later.spots[piece] == spot
+  claim now.has_room(piece, spot)
 }
 
 // Puts a piece on the display, or moves it there. Returns false if it doesn't fit.
@@ -127,7 +147,7 @@ pub fn Board.lit_bars(self, position: Position) -> List<Bar> {
 }
 
 // Whether the position's bars are exactly those of the digit's form.
-spec fn Board.shows(self, position: Position, digit: Digit) -> Bool {
+pub spec fn Board.shows(self, position: Position, digit: Digit) -> Bool {
   every bar: Bar { @is_lit(position, bar) == is_in_form(bar, digit) }
 }
 
@@ -163,9 +183,14 @@ pub proof fn reachable_digits_stay(now: Board, later: Board, position: Position,
 
 pub type Verdict = unfinished | broken_digit | untrue(List<Digit>) | correct(List<Digit>)
 
-spec fn Board.spells(self, reading: [Digit]) -> Bool {
-  reading.size == @question.digit_count()
+pub spec fn Board.spells(self, reading: [Digit]) -> Bool {
+  reading.size == @question.widths.sum()
     and every position in 0..reading.size { @shows(position, reading[position]) }
+}
+
+// Whether every piece is placed, and they spell these digits.
+pub spec fn Board.makes(self, reading: [Digit]) -> Bool {
+  (every spot in @spots { spot is not none }) and @spells(reading)
 }
 
 pub fn Board.verdict(self) -> Verdict {

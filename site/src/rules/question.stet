@@ -28,11 +28,7 @@ pub table Question | relation: Relation | widths: List<Int> | demand: Str {
   division         | :quotient          | [2, 1, 1]         | "Make a division with nothing left over"
 }
 
-pub fn Question.digit_count(self) -> DigitCount {
-  claim never panics
-
-  @widths.sum()
-}
+pub fn Question.digit_count(self) -> DigitCount { @widths.sum() }
 
 // Each question, written out as it reads on the display.
 pub spec fn reads_true(question: Question, d: [Digit]) -> Bool {

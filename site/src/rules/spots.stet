@@ -8,13 +8,14 @@ import ./wire { Wire, starts_beside_a_middle }
 pub fn open_spots(board: Board, piece: Int, pose: Pose) -> List<Spot> {
   require 0 <= piece < board.wires.size
   claim every spot: Spot {
-    result.has(spot) == (spot.pose == pose and board.fits(piece, spot))
+    result.has(spot) == (spot.pose == pose and board.has_room(piece, spot))
   }
 
   var found = List<Spot>()
   for column in 0..2 * board.question.digit_count() {
     invariant every spot: Spot {
-      found.has(spot) == (spot.pose == pose and spot.column < column and board.fits(piece, spot))
+      found.has(spot)
+        == (spot.pose == pose and spot.column < column and board.has_room(piece, spot))
     }
 
     for row in 0..3 {
@@ -22,7 +23,7 @@ pub fn open_spots(board: Board, piece: Int, pose: Pose) -> List<Spot> {
         found.has(spot)
           == (spot.pose == pose
             and (spot.column < column or (spot.column == column and spot.row < row))
-            and board.fits(piece, spot))
+            and board.has_room(piece, spot))
       }
 
       spot = Spot { pose, column, row }
@@ -31,7 +32,7 @@ pub fn open_spots(board: Board, piece: Int, pose: Pose) -> List<Spot> {
   }
 
   prove every spot: Spot {
-    if board.fits(piece, spot) { spot.column < 2 * board.question.digit_count() }
+    if board.has_room(piece, spot) { spot.column < 2 * board.question.digit_count() }
   } by {
     starts_on_the_display(board.question, board.wires[piece], spot)
   }
