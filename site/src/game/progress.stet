@@ -93,6 +93,15 @@ pub fn Progress.note(edit self, round: Round, board: Board) {
   claim @record(round.number).has(:complete)
     == (was.has(:complete) or (is_win and @record(round.number).has_each_answer(round)))
 
+  // Nobody is told that they've found them all while the pieces can still make another.
+  claim if @record(round.number).has(:complete) and not was.has(:complete) {
+    every other: Board {
+      if other.is_same_puzzle(round.empty_board) and other.verdict() is :correct(digits) {
+        @record(round.number).found.has(round.write(digits))
+      }
+    }
+  }
+
   // The only answer that's ever added is the one on the board, and it's added once.
   claim @record(round.number).found
     == if board.verdict() is :correct(digits) and not was.found.has(board.question.write(digits)) {

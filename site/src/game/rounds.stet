@@ -43,6 +43,9 @@ pub type Round {
   pub readonly answers: List<List<Digit>>,
 }
   claim every spot in @empty_board.spots { spot is none }
+  claim every statement: List<Digit> {
+    @answers.has(statement) == solver.can_win(@empty_board, statement)
+  }
 
 pub fn Round.new(number: RoundNumber) -> Round {
   claim result.number == number and result.empty_board.question == question_of(number)

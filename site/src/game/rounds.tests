@@ -98,6 +98,7 @@ test "every round can be won, and is the puzzle that it has always been" {
   for number in first..=last {
     round = Round(number)
     expect 1 <= round.answers.size <= cutter.max_answers
+    expect Set.of(round.answers).size == round.answers.size
     expect round.empty_board.wires.size <= cutter.max_pieces
     hash.add("{deal(round)}\n")
   }
