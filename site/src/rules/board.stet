@@ -193,6 +193,10 @@ pub spec fn Board.makes(self, reading: [Digit]) -> Bool {
   (every spot in @spots { spot is not none }) and @spells(reading)
 }
 
+pub spec fn Board.wins_with(self, reading: [Digit]) -> Bool {
+  @makes(reading) and reads_true(@question, reading)
+}
+
 pub fn Board.verdict(self) -> Verdict {
   spec uses_every_piece = every spot in @spots { spot is not none }
   claim (result is :unfinished) == not uses_every_piece

@@ -1,17 +1,49 @@
 // Suggests one move toward an answer.
-import ./board { Board }
+import ./board { Board, fits_on_the_way }
 import ./digits { Digit }
 import ./grid { Spot }
-import ./solver { Solution, solve }
+import ./solver { Solution, can_win, solve }
 
 pub type Advice = place(piece: Int, spot: Spot) | take_off(piece: Int)
 
 // `toward` is the statement that the advice leads to.
 pub data Hint { advice: Advice, toward: List<Digit> }
 
+// Whether some way of placing the rest of the pieces wins with one of these statements.
+spec fn is_on_course(board: Board, wanted: [List<Digit>]) -> Bool {
+  any statement in wanted { can_win(board, statement) }
+}
+
+// The same, if the placed pieces may be moved too.
+spec fn has_answer(board: Board, wanted: [List<Digit>]) -> Bool {
+  any other: Board { other.is_same_puzzle(board) and is_on_course(other, wanted) }
+}
+
 // Places a piece if the board can still make one of the wanted statements, and otherwise takes off
 // one that's in the way. Returns none if it already shows one, or if its pieces can't make any.
 pub fn hint(board: Board, wanted: [List<Digit>]) -> Hint? {
+  spec is_full = every spot in board.spots { spot is not none }
+  claim (result is none)
+    == (not has_answer(board, wanted) or (is_full and is_on_course(board, wanted)))
+  claim if result is some(Hint { toward, .. }) { wanted.has(toward) }
+
+  // A piece that's placed fits, and the rest can then be placed to win with `toward`.
+  claim if result is some(Hint { advice: :place(piece, spot), toward }) {
+    0 <= piece < board.wires.size
+      and board.spots[piece] is none
+      and board.has_room(piece, spot)
+      and any finished: Board {
+        finished.builds_on(board) and finished.spots[piece] == spot and finished.wins_with(toward)
+      }
+  }
+
+  // A hint never undoes work that could have led to a win.
+  claim if result is some(Hint { advice: :take_off(piece), .. }) {
+    0 <= piece < board.wires.size
+      and board.spots[piece] is not none
+      and not is_on_course(board, wanted)
+  }
+
   solution = try nearest_solution(board, wanted)
   for piece, spot in board.spots {
     if spot is not none and spot != solution.board.spots[piece] {
@@ -26,17 +58,54 @@ pub fn hint(board: Board, wanted: [List<Digit>]) -> Hint? {
 
 // A solution that keeps many of the placed pieces, and all of them if that can be done.
 fn nearest_solution(board: Board, wanted: [List<Digit>]) -> Solution? {
-  var kept = Board(board.question, board.wires)
-  for piece, placed in board.spots {
-    spot = placed else continue
-    _ = kept.place(piece, spot)
-    if solve(kept, wanted, limit: 1).is_empty() { kept.lift(piece) }
+  claim (result is none) == not has_answer(board, wanted)
+  claim if result is some(Solution { digits, board: finished }) {
+    wanted.has(digits)
+      and finished.is_same_puzzle(board)
+      and finished.wins_with(digits)
+      and (finished.builds_on(board) or not is_on_course(board, wanted))
   }
 
-  solve(kept, wanted, limit: 1).first()
+  var kept = Board(board.question, board.wires)
+  for piece, placed in board.spots {
+    invariant board.builds_on(kept)
+      and every later in piece..kept.wires.size { kept.spots[later] is none }
+    invariant if has_answer(board, wanted) { is_on_course(kept, wanted) }
+    invariant if is_on_course(board, wanted) {
+      every earlier in 0..piece { kept.spots[earlier] == board.spots[earlier] }
+    }
+
+    spot = placed else continue
+    proof fits_on_the_way(kept, board, piece, spot)
+    _ = kept.place(piece, spot)
+    prove kept.spots[piece] == spot and board.builds_on(kept)
+    proof stays_on_course(kept, board, wanted)
+    if first_solution(kept, wanted) is none { kept.lift(piece) }
+  }
+
+  first_solution(kept, wanted)
+}
+
+// Taking pieces off loses no way to win.
+proof fn stays_on_course(fewer: Board, board: Board, wanted: [List<Digit>]) {
+  require board.builds_on(fewer)
+  claim if is_on_course(board, wanted) { is_on_course(fewer, wanted) }
+}
+
+fn first_solution(board: Board, wanted: [List<Digit>]) -> Solution? {
+  claim (result is none) == not is_on_course(board, wanted)
+  claim if result is some(Solution { digits, board: finished }) {
+    wanted.has(digits) and finished.builds_on(board) and finished.wins_with(digits)
+  }
+
+  solve(board, wanted, limit: 1).first()
 }
 
 fn unplaced(board: Board) -> List<Int> {
+  claim every piece: Int {
+    result.has(piece) == (0 <= piece < board.wires.size and board.spots[piece] is none)
+  }
+
   var pieces = List<Int>()
   for piece, spot in board.spots {
     if spot is none { pieces.push(piece) }

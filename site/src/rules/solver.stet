@@ -4,7 +4,6 @@ import ./bar_sets { Bars, Bit, are_disjoint, bars_of, covered, has, is_within, m
 import ./board { Board, fits_on_the_way, lines_up }
 import ./digits { Digit }
 import ./grid { Spot, all_poses }
-import ./question { reads_true }
 import ./spots { open_spots }
 import ./statements { true_statements }
 
@@ -17,11 +16,7 @@ pub data Solution { digits: List<Digit>, board: Board }
 
 // Whether some way of placing the rest of the pieces wins with this statement.
 pub spec fn can_win(board: Board, statement: List<Digit>) -> Bool {
-  any finished: Board {
-    finished.builds_on(board)
-      and finished.makes(statement)
-      and reads_true(board.question, statement)
-  }
+  any finished: Board { finished.builds_on(board) and finished.wins_with(statement) }
 }
 
 // Finds one solution for each of these statements that can be made without moving a placed piece,
@@ -33,7 +28,9 @@ pub fn solve(
 ) -> List<Solution> {
   claim every solution in result { solution.board.verdict() == :correct(solution.digits) }
   claim every solution in result {
-    solution.board.builds_on(board) and statements.has(solution.digits)
+    solution.board.builds_on(board)
+      and solution.board.wins_with(solution.digits)
+      and statements.has(solution.digits)
   }
 
   claim every statement in statements {
