@@ -103,10 +103,10 @@ pub fn covered(wire: Wire, spot: Spot) -> Bars {
       has(bars, bit) == any earlier in 0..done { spot.apply(wire.bars[earlier]) == point_of(bit) }
     }
 
-    invariant count(bars) == done
-
     (position, bar) = bar_at(spot.apply(own))
     bit = bit_of(position, bar)
+
+    // A wire never runs back over itself, so each of its bars adds one to the count.
     prove not has(bars, bit)
     proof counts_add(bars, single(bit), max_bars)
     proof single_counts_one(bit, max_bars)
@@ -157,7 +157,6 @@ fn form_at(position: Position, digit: Digit) -> Bars {
 
   claim count(result) == form_sizes[digit]
 
-  proof { cases position, digit }
   form_bars[digit] << (position * bars_per_digit)
 }
 

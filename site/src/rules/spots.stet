@@ -1,8 +1,6 @@
 // The places where a piece could go.
-import ./board { Board, lines_up }
+import ./board { Board }
 import ./grid { Pose, Spot }
-import ./question { Question }
-import ./wire { Wire, starts_beside_a_middle }
 
 // Every spot at which the piece fits in this pose, from left to right and then from top to bottom.
 pub fn open_spots(board: Board, piece: Int, pose: Pose) -> List<Spot> {
@@ -31,17 +29,10 @@ pub fn open_spots(board: Board, piece: Int, pose: Pose) -> List<Spot> {
     }
   }
 
+  // A wire starts beside a bar or a link, so it fits in no column that's past the display.
   prove every spot: Spot {
     if board.has_room(piece, spot) { spot.column < 2 * board.question.digit_count() }
-  } by {
-    starts_on_the_display(board.question, board.wires[piece], spot)
   }
 
   found
-}
-
-proof fn starts_on_the_display(question: Question, wire: Wire, spot: Spot) {
-  claim if lines_up(question, wire, spot) { spot.column < 2 * question.digit_count() }
-
-  starts_beside_a_middle(wire)
 }

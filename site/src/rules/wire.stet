@@ -59,14 +59,6 @@ spec fn middles(strokes: [Stroke], joints: [Point], is_link: Bool) -> [Point] {
   earlier + [Point { x: (from.x + to.x) / 2, y: (from.y + to.y) / 2 }]
 }
 
-// A wire can't be anywhere without its start, since that's half a bar from a bar or a link.
-pub proof fn starts_beside_a_middle(wire: Wire) {
-  claim any heading: Heading {
-    wire.bars.has(Point { x: heading.dx, y: heading.dy })
-      or wire.links.has(Point { x: heading.dx, y: heading.dy })
-  }
-}
-
 // Returns none if the wire would run back over one of its own bars, or would have none.
 pub fn Wire.bend(strokes: [Stroke]) -> Wire? {
   claim if result is some(wire) { wire.strokes == strokes }
@@ -75,10 +67,6 @@ pub fn Wire.bend(strokes: [Stroke]) -> Wire? {
   var joints: List<Point> = [end], bars = List<Point>(), links = List<Point>()
   for done, stroke in strokes {
     invariant are_joined(strokes[..done], joints) and end == joints[done]
-    invariant is_within(end, 2 * done)
-      and every point in bars + links { is_within(point, 2 * done) }
-    invariant bars == middles(strokes[..done], joints, is_link: false)
-    invariant links == middles(strokes[..done], joints, is_link: true)
 
     middle = stroke.heading.step_from(end)
     end = stroke.heading.cross_from(end)

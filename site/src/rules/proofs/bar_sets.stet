@@ -60,6 +60,7 @@ pub proof fn spells_by_bits(board: Board, statement: List<Digit>) {
       }
     }
 
+    // Sets that have the same bits are the same number.
     sets_are_equal(lit(board), spelling(statement))
   }
 }
