@@ -38,7 +38,7 @@ pub type Game {
     if old @is_in_step() { @settled.differs_only_in(old @settled, @selected) }
   }
 
-// The board that's shown is the one that's saved, apart from a piece that's being dragged. This is
+// The board that's shown is the settled one, apart from a piece that's being dragged. This is
 // false partway through a move, so it's a claim of `new` and of each move, and not of the type.
 pub spec fn Game.is_in_step(self) -> Bool {
   if @grip is none { return @board == @settled }
@@ -116,6 +116,8 @@ pub fn Game.pick_up(edit self, piece: Int, pointer: Vector, rise: F64 = 0.0) {
 }
 
 pub fn Game.drag_to(edit self, pointer: Vector) {
+  claim @selected == old @selected and @board == old @board
+
   if @grip is some(grip) { @aim = pointer.plus(grip) }
 }
 
@@ -144,11 +146,15 @@ pub fn Game.cancel_drag(edit self) {
 
 // A tap selects a piece, and once it's selected each tap turns it.
 pub fn Game.tap_piece(edit self, piece: Int) {
+  claim @selected == piece
+
   if @selected == piece { @turn() } else { @select(piece) }
 }
 
 // A tap on the display sends the selected piece there, unless that's already placed.
 pub fn Game.tap_stage(edit self, place: Vector) {
+  claim @selected == old @selected or @selected is none
+
   piece = @selected else return
   @cancel_drag()
   if @board.spots[piece] is not none or not @is_over_display(place) { return @select(none) }

@@ -135,8 +135,6 @@ pub fn lit(board: Board) -> Bars {
       }
     }
 
-    invariant count(bars) == placed_sizes(board, done)
-
     spot = board.spots[done] else continue
     proof counts_add(bars, covered(wire, spot), max_bars)
     bars = union(bars, covered(wire, spot))

@@ -24,7 +24,13 @@ pub type Board {
 
 // Whether each of the wire's bars is on a bar of the display, and each link is across a gap.
 pub fn lines_up(question: Question, wire: Wire, spot: Spot) -> Bool {
+  spec digit_count = question.digit_count()
   claim never panics
+
+  // The board's claims are in terms of this function, so they'd share a slip in it.
+  claim result
+    == ((every bar in wire.bars { is_bar(spot.apply(bar), digit_count) })
+      and every link in wire.links { is_gap(spot.apply(link), digit_count) })
 
   wire.bars.all(bar => is_bar(spot.apply(bar), question.digit_count()))
     and wire.links.all(link => is_gap(spot.apply(link), question.digit_count()))
@@ -112,6 +118,12 @@ pub fn Board.place(edit self, piece: Int, spot: Spot) -> Bool {
   }
 
   if not @fits(piece, spot) { return false }
+
+  // Being apart goes both ways, so the other pieces are clear of this one too.
+  prove every other in 0..@wires.size {
+    other == piece or are_apart(@wires[other], @spots[other], @wires[piece], spot)
+  }
+
   @spots[piece] = spot
   true
 }

@@ -11,11 +11,6 @@ pub fn open_spots(board: Board, piece: Int, pose: Pose) -> List<Spot> {
 
   var found = List<Spot>()
   for column in 0..2 * board.question.digit_count() {
-    invariant every spot: Spot {
-      found.has(spot)
-        == (spot.pose == pose and spot.column < column and board.has_room(piece, spot))
-    }
-
     for row in 0..3 {
       invariant every spot: Spot {
         found.has(spot)
