@@ -47,32 +47,56 @@ The brief left these open, and they were decided here:
 
 ## What's proved
 
-These hold for every board, in any call that returns. The claims are in site/src/rules.
+Each of these holds in any call that returns. None says that the page never panics, or that a search ends.
 
+**The board,** for every question and set of pieces. The claims are in site/src/rules.
+
+- A wire's joints follow its bends, and it has a bar or a link midway along each stroke and nowhere else. No two of the display's bars are in the same place, and a gap lies midway between two digits and is never a bar.
 - Turning, flipping and moving a piece keeps the distance between any two of its points. A turn is a quarter turn clockwise and a flip is from left to right, however the piece already lies.
+- A new board has the question and the pieces that it was given, with none placed.
 - No two pieces cover the same bar, and no piece covers one twice. The board takes a piece at a spot exactly when it lines up with the display there and is clear of the others.
 - A position reads as a digit exactly when its lit bars are that digit's form.
 - The board is judged correct exactly when every piece is placed, every position reads as a digit, and those digits make the statement true. Each kind of statement is checked against its arithmetic, written out in full.
 - A position offers a digit exactly when all of its lit bars are in that digit's form. So a digit that could be reached by adding pieces is never ruled out.
 
-These hold for any saved progress, in any call that returns. Their claims are in site/src/game/progress.stet.
+**Answers and hints,** on a board of any size. The claims are in solver.stet and hints.stet there, and in game/rounds.stet.
+
+- A round lists a statement as an answer exactly when some way of placing its pieces wins with it.
+- A hint is given exactly when the pieces can make one of the answers that are wanted, and the board isn't already showing one.
+- A piece that a hint places was off the display, fits there, and leaves a way to win with a wanted answer that moves no placed piece. A hint takes a piece off only when no wanted answer can be reached without moving one. Which piece it takes off is only tested.
+
+**Moves,** from any state that play can reach. The claims are in site/src/game/game.stet.
+
+- No move but Clear, Undo and Redo changes where any piece lies on the display other than the selected one, or changes the question or a piece's shape. Clear takes every piece off, and keeps the question and the shapes.
+- The board that's shown is the one that the latest move left, apart from a piece that's being dragged.
+- Turn and Flip turn and flip the selected piece, and Put back returns it to the tray. A dragged piece that has a spot to land on lands there, the same way round. Stepping places a piece unless it fits nowhere that way round. Following a hint places its piece if that fits, or takes it off.
+
+**Progress,** whatever has been saved. The claims are in site/src/game/progress.stet.
 
 - Recording a move or a hint never takes away a star or an answer, and changes no other round's record.
+- Recording a board adds an answer exactly when the board is correct and its statement, as written, isn't there yet. It adds that statement and no other. Recording a hint adds none.
 - A round gains "No hints" exactly when a win is recorded with no hint recorded before its first win. Once a hint has been recorded first, nothing that's recorded later gives it that star.
+- A round gains "Every answer" exactly when a win is recorded and each of its answers is then in the record. So it's never gained while the pieces can make a statement that isn't there.
+- The answers that are wanted for a hint are all ones that haven't been found, for as long as there's such an answer.
+- A round's own board, once recorded, comes back with every piece where it was.
+
+The compiler also checks that the page gets and follows hints only in `give_hint`, which is where they're recorded.
 
 ## What's only tested
 
-- The facts that those proofs start from: the table of forms, where the bars and gaps are, and that a wire's bars follow its bends.
-- That the count of a round's answers is complete. The search is compared with trying every placement on small boards, and on large ones it has to find the statement that was cut up. Each answer that it reports is checked by the board's own verdict, on every call.
-- That every round can be won, and that hints lead to a win from any position. An encore is dealt only once the search has found an answer to it.
-- That the page records each hint and each win, and that the record lasts through a reload and is shared between tabs.
-- Everything on the screen: that wires are drawn on the bars that they count for, the signs and small digits, dragging, touch, keys, undo, the stars that are shown, saving and the layout at four window sizes. The tests check which notes are played, but not how they sound.
+- The definitions that the proofs start from: the table of forms, where a digit's bars are, which way each heading points, and how a round's pieces are read from their letters.
+- That each of the 9,999 rounds can be won, lists no answer twice, and has the same pieces and answers that it has always had. The test deals them all.
+- How a statement is written, which is also how an answer is saved. The test that no two are written alike tries every true statement.
+- That following hints from any position ends in a win.
+- Which board Undo and Redo bring back, which spot a dropped piece jumps to, and the order of the spots that a piece steps through.
+- That the page records each hint and each win, for the round in play, and that the record lasts through a reload and is shared between tabs. After every event in a page test, the board has to be that round's, and a win that's lit has to be in the record.
+- Everything on the screen: that wires are drawn on the bars that they count for, the signs and small digits, dragging, touch, keys, the stars that are shown, saving and the layout at four window sizes. The tests check which notes are played, but not how they sound.
 
 ## The code
 
 | In site/src | What it has |
 |-|-|
-| rules/ | The grid, wires, digits, questions and board, and the search, hints and puzzle cutter that are built on them |
+| rules/ | The grid, wires, digits, questions and board, and the search, hints and puzzle cutter that are built on them. rules/proofs has the lemmas about the search |
 | game/ | A round in play, the list of rounds, what's saved, and what the host says. Like rules/, it has no vars or views |
 | session.stet, sound.stet | The page's state, and its speaker |
 | views/ | The stage, the buttons and the dialogs. Their styles are in site/styles |
@@ -83,4 +107,4 @@ It uses Stet's look, icons, dialog, shortcuts, extra/undo and extra/gestures. Th
 - Toasts would cover the tray or the buttons, so the host's one line carries every message.
 - Tooltips have nothing to add, since each move's button shows its name, and the help lists the keys.
 
-An encore is made from its number, so a change to rules/cutter.stet deals new puzzles under the old numbers, and the answers that people have saved for them would no longer match.
+An encore is made from its number, so a change to rules/cutter.stet deals new puzzles under the old numbers, and the answers that people have saved for them would no longer match. So may a new version of Stet's `random`. The fingerprints in game/rounds.tests catch that, and shouldn't be rewritten to get past it.
