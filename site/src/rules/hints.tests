@@ -18,6 +18,19 @@ test "a hint takes off the piece that's in the way, and leaves one that isn't" {
   expect hint(board, [[1, 2]]) is none
 }
 
+// This is the fifth round. Moving the first piece makes 1 + 8 = 9, but there's also a distant
+// answer that has it just where it is.
+test "a hint takes off the one wrong piece, and leaves the four that are right" {
+  var board = board_of(:small_sum, "LU DR RDDL DLU RRdLD")
+  wanted = solver.answers(board)
+  for piece, spot in [at(1, 1), at(4, 0), at(4, 0), at(3, 1), at(1, 2, turns: 3)] {
+    expect board.place(piece, spot)
+  }
+
+  expect hint(board, wanted) == Hint { advice: :take_off(0), toward: [1, 8, 9] }
+  expect board.place(0, at(2, 0, turns: 2)) and board.verdict() == :correct([1, 8, 9])
+}
+
 test "hints lead to a win from any muddle, and never take back their own advice" (
   question: Question,
   seed: u8,
