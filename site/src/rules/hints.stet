@@ -19,6 +19,29 @@ spec fn has_answer(board: Board, wanted: [List<Digit>]) -> Bool {
   any other: Board { other.is_same_puzzle(board) and is_on_course(other, wanted) }
 }
 
+// How many of the board's placed pieces, from `first` on, lie somewhere else on the other one.
+spec fn moved_count(board: Board, other: Board, first: Int) -> Int {
+  require other.is_same_puzzle(board) and first >= 0
+  claim 0 <= result <= max(board.wires.size - first, 0)
+
+  if first >= board.wires.size { return 0 }
+  is_moved = board.spots[first] is not none and other.spots[first] != board.spots[first]
+  moved_count(board, other, first: first + 1) + if is_moved { 1 } else { 0 }
+}
+
+// Whether no way to win with a wanted statement moves fewer of the placed pieces than this one.
+spec fn is_nearest(finished: Board, board: Board, wanted: [List<Digit>]) -> Bool {
+  finished.is_same_puzzle(board) and every other: Board {
+    if other.is_same_puzzle(board) and wins_with_any(other, wanted) {
+      moved_count(board, finished, first: 0) <= moved_count(board, other, first: 0)
+    }
+  }
+}
+
+spec fn wins_with_any(board: Board, wanted: [List<Digit>]) -> Bool {
+  any statement in wanted { board.wins_with(statement) }
+}
+
 // Places a piece if the board can still make one of the wanted statements, and otherwise takes off
 // one that's in the way. Returns none if it already shows one, or if its pieces can't make any.
 pub fn hint(board: Board, wanted: [List<Digit>]) -> Hint? {
@@ -44,6 +67,15 @@ pub fn hint(board: Board, wanted: [List<Digit>]) -> Hint? {
       and not is_on_course(board, wanted)
   }
 
+  // Nor does it undo more than it has to. The piece is elsewhere in a win that moves the fewest.
+  claim if result is some(Hint { advice: :take_off(piece), toward }) {
+    any finished: Board {
+      is_nearest(finished, board, wanted)
+        and finished.wins_with(toward)
+        and finished.spots[piece] != board.spots[piece]
+    }
+  }
+
   solution = try nearest_solution(board, wanted)
   for piece, spot in board.spots {
     if spot is not none and spot != solution.board.spots[piece] {
@@ -65,6 +97,8 @@ fn nearest_solution(board: Board, wanted: [List<Digit>]) -> Solution? {
       and finished.wins_with(digits)
       and (finished.builds_on(board) or not is_on_course(board, wanted))
   }
+
+  claim if result is some(solution) { is_nearest(solution.board, board, wanted) }
 
   var kept = Board(board.question, board.wires)
   for piece, placed in board.spots {
