@@ -63,7 +63,8 @@ Each of these holds in any call that returns. None says that the page never pani
 
 - A round lists a statement as an answer exactly when some way of placing its pieces wins with it.
 - A hint is given exactly when the pieces can make one of the answers that are wanted, and the board isn't already showing one.
-- A piece that a hint places was off the display, fits there, and leaves a way to win with a wanted answer that moves no placed piece. A hint takes a piece off only when no wanted answer can be reached without moving one. Which piece it takes off is only tested.
+- A piece that a hint places was off the display, fits there, and leaves a way to win with a wanted answer that moves no placed piece.
+- A hint takes a piece off only when no wanted answer can be reached without moving one. The piece is one that has to move in a win that moves as few placed pieces as any.
 
 **Moves,** from any state that play can reach. The claims are in site/src/game/game.stet.
 

@@ -88,7 +88,7 @@ pub fn hint(board: Board, wanted: [List<Digit>]) -> Hint? {
   Hint { advice: :place(piece, try solution.board.spots[piece]), toward: solution.digits }
 }
 
-// A solution that keeps many of the placed pieces, and all of them if that can be done.
+// A solution that keeps as many of the placed pieces as can be kept.
 fn nearest_solution(board: Board, wanted: [List<Digit>]) -> Solution? {
   claim (result is none) == not has_answer(board, wanted)
   claim if result is some(Solution { digits, board: finished }) {
@@ -100,30 +100,54 @@ fn nearest_solution(board: Board, wanted: [List<Digit>]) -> Solution? {
 
   claim if result is some(solution) { is_nearest(solution.board, board, wanted) }
 
-  var kept = Board(board.question, board.wires)
-  for piece, placed in board.spots {
-    invariant board.builds_on(kept)
-      and every later in piece..kept.wires.size { kept.spots[later] is none }
-    invariant if has_answer(board, wanted) { is_on_course(kept, wanted) }
-    invariant if is_on_course(board, wanted) {
-      every earlier in 0..piece { kept.spots[earlier] == board.spots[earlier] }
-    }
-
-    spot = placed else continue
-    proof fits_on_the_way(kept, board, piece, spot)
-    _ = kept.place(piece, spot)
-    prove kept.spots[piece] == spot and board.builds_on(kept)
-    proof stays_on_course(kept, board, wanted)
-    if first_solution(kept, wanted) is none { kept.lift(piece) }
-  }
-
-  first_solution(kept, wanted)
+  empty = Board(board.question, board.wires)
+  nearest_from(board, wanted, empty, first: 0, to_beat: board.wires.size + 1)?.solution
 }
 
-// Taking pieces off loses no way to win.
-proof fn stays_on_course(fewer: Board, board: Board, wanted: [List<Digit>]) {
-  require board.builds_on(fewer)
-  claim if is_on_course(board, wanted) { is_on_course(fewer, wanted) }
+data Candidate { solution: Solution, moved: Int }
+
+// The solution that builds on `kept` and moves the fewest of the board's pieces from `first` on, if
+// that's fewer than `to_beat`. Keeping a piece can cost several others, so this tries it both ways.
+fn nearest_from(
+  board: Board,
+  wanted: [List<Digit>],
+  kept: Board,
+  first: Int,
+  to_beat: Int,
+) -> Candidate? {
+  proved require board.builds_on(kept) and 0 <= first <= board.wires.size
+  proved require every later in first..board.wires.size { kept.spots[later] is none }
+  claim if result is some(Candidate { solution, moved }) {
+    wanted.has(solution.digits)
+      and solution.board.builds_on(kept)
+      and solution.board.wins_with(solution.digits)
+      and moved_count(board, solution.board, first) <= moved < to_beat
+  }
+
+  claim every other: Board {
+    if other.builds_on(kept) and wins_with_any(other, wanted) {
+      (result?.moved else to_beat) <= moved_count(board, other, first)
+    }
+  }
+
+  if to_beat <= 0 { return none }
+  if first == board.wires.size {
+    return Candidate { solution: try first_solution(kept, wanted), moved: 0 }
+  }
+
+  spot = board.spots[first] else return nearest_from(board, wanted, kept, first + 1, to_beat)
+  var with_it = copy kept
+  proof fits_on_the_way(kept, board, first, spot)
+  _ = with_it.place(first, spot)
+  keeping = if first_solution(with_it, wanted) is none {
+    none
+  } else {
+    nearest_from(board, wanted, with_it, first + 1, to_beat)
+  }
+
+  moving = nearest_from(board, wanted, kept, first + 1, (keeping?.moved else to_beat) - 1)
+    else return keeping
+  Candidate { solution: moving.solution, moved: moving.moved + 1 }
 }
 
 fn first_solution(board: Board, wanted: [List<Digit>]) -> Solution? {
