@@ -71,6 +71,15 @@ test "two tabs keep each other's answers" {
   expect one.texts(css(".found")) == ["3 + 4 = 7"] and other.texts(css(".found")) == ["1 < 3"]
 }
 
+test "a move in a tab that was left open doesn't wipe out another tab's board" {
+  (left_open, other) = (open_tab("/?round=15"), open_tab("/?round=15"))
+  press_keys(other, "h h h h h h h")
+  other.close()
+  press_keys(left_open, "h")
+  left_open.reload()
+  expect left_open.count(css(".placed")) == 8
+}
+
 test "the game can be played though what's saved is damaged, or nothing can be saved" {
   tab = open_blank_tab()
   tab.store(:local, "progress", `{"latest_round": "soon"`)
