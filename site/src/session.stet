@@ -27,6 +27,9 @@ pub live record = @progress.record(@round.number)
 tested claim @board.question == @round.empty_board.question
   and @board.wires == @round.empty_board.wires
 
+// A move saves the whole board, so it has to start from the one that's saved, whoever saved that.
+tested claim @game.settled == @progress.board(@round)
+
 // A win that lights up has been recorded.
 tested claim if @board.verdict() is :correct(digits) { @record.found.has(@round.write(digits)) }
 

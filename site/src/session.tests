@@ -80,6 +80,27 @@ test "a move in a tab that was left open doesn't wipe out another tab's board" {
   expect left_open.count(css(".placed")) == 8
 }
 
+table Action   | keys: Str {
+  place_first  | "1 f right"
+  place_second | "2 r right"
+  put_back     | "2 backspace"
+  hint         | "h"
+  undo         | "ctrl+z"
+  redo         | "ctrl+shift+z"
+  clear        | "c"
+}
+
+test "two tabs on one round show the same board, whichever makes each move" (
+  moves: List<(Bool, Action)>,
+) {
+  set_time_limit(120s)
+  (one, other) = (open_tab("/?round=2"), open_tab("/?round=2"))
+  for (is_first, action) in moves {
+    press_keys(if is_first { one } else { other }, action.keys)
+    expect candidates(one) == candidates(other)
+  }
+}
+
 test "the game can be played though what's saved is damaged, or nothing can be saved" {
   tab = open_blank_tab()
   tab.store(:local, "progress", `{"latest_round": "soon"`)
