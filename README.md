@@ -2,7 +2,7 @@
 
 A quiz show's scoreboard has fallen apart into bends of glowing wire. Turn them, flip them and fit them back until every digit is whole and the statement is true. Nobody says which numbers to make, and many sets of pieces have more than one answer.
 
-There are fifteen rounds, from `? < ?` to `?? + ?? = ??`, and then thousands of encores that are cut to order. Each has its own address, such as `/?round=12`, and is the same puzzle for everyone. Progress is kept in the browser.
+There are fifteen rounds, from `? < ?` to `?? + ?? = ??`, and then thousands of encores that are cut to order. Each has its own address, such as `/?round=12`, and is the same puzzle for everyone. Progress is kept in the browser. Tabs that have the same round open share its board, and a move in one clears the others' Undo.
 
 It's written in Stet, whose pages are experimental, and it has been tried only in Chromium.
 
@@ -90,7 +90,7 @@ The compiler also checks that the page gets and follows hints only in `give_hint
 - How a statement is written, which is also how an answer is saved. The test that no two are written alike tries every true statement.
 - That following hints from any position ends in a win.
 - Which board Undo and Redo bring back, which spot a dropped piece jumps to, and the order of the spots that a piece steps through.
-- That the page records each hint and each win, for the round in play, and that the record lasts through a reload and is shared between tabs. After every event in a page test, the board has to be that round's, and a win that's lit has to be in the record.
+- That the page records each hint and each win, for the round in play, and that the record lasts through a reload and is shared between tabs. After every event in a page test, the board has to be the one that's saved for that round, and a win that's lit has to be in the record.
 - Everything on the screen: that wires are drawn on the bars that they count for, the signs and small digits, dragging, touch, keys, the stars that are shown, saving and the layout at four window sizes. The tests check which notes are played, but not how they sound.
 
 ## The code

@@ -9,7 +9,7 @@ import ./game/rounds { Round, RoundNumber }
 import ./rules/hints
 import ./sound
 
-live saved = storage.slot("progress", Progress())
+live saved = storage.slot("progress", Progress(), on.outside_change: follow_other_tab())
 pub live progress = @saved.value
 
 // The address names the round, so that one can be bookmarked or sent to a friend.
@@ -46,6 +46,23 @@ task follow_address {
   @saved.change(it => it.latest_round = number)
   if number == @round.number { return }
   @round = Round(number)
+  start_from_saved()
+}
+
+// A tab that's frozen in the background isn't told what the others save.
+task catch_up_on_return {
+  loop {
+    await Window.wait_for(["focus"])
+    @saved.read_again()
+  }
+}
+
+fn follow_other_tab() {
+  if @progress.board(@round) != @game.settled { start_from_saved() }
+}
+
+// This forgets the moves to undo, since they led to some other board.
+fn start_from_saved() {
   @game = Game(@progress.board(@round))
   @aside = none
 }

@@ -1,3 +1,4 @@
+import random
 import test_tabs { css, open_blank_tab, open_tab }
 import ./page_helpers {
   Silence, anything, candidates, earned, first_round_keys, one_below_three, piece, point_in_tray,
@@ -80,23 +81,43 @@ test "a move in a tab that was left open doesn't wipe out another tab's board" {
   expect left_open.count(css(".placed")) == 8
 }
 
-table Action   | keys: Str {
-  place_first  | "1 f right"
-  place_second | "2 r right"
-  put_back     | "2 backspace"
-  hint         | "h"
-  undo         | "ctrl+z"
-  redo         | "ctrl+shift+z"
-  clear        | "c"
+test "Undo is kept through another tab's moves, unless they're in the same round" {
+  (tab, elsewhere, same) = (open_tab("/?round=1"), open_tab("/?round=2"), open_tab("/?round=1"))
+  press_keys(tab, "4 right")
+  press_keys(elsewhere, "h")
+  expect tab.is_enabled("Undo") and tab.count(css("#piece-4.selected")) == 1
+  press_keys(same, "3 left")
+  expect tab.is_disabled("Undo") and candidates(tab) == ["45689", anything, "345689"]
 }
 
-test "two tabs on one round show the same board, whichever makes each move" (
-  moves: List<(Bool, Action)>,
-) {
+test "a tab that was frozen takes up the saved board when it's shown again" {
+  (tab, other) = (open_tab("/"), open_tab("/", browser: "other"))
+  press_keys(other, "4 right")
+  tab.hide()
+  tab.store(:local, "progress", other.stored(:local, "progress"), is_heard: false)
+  tab.show()
+  expect candidates(tab) == ["45689", anything, anything]
+}
+
+test "a board that couldn't be saved outlasts a spell in the background, and another tab's move" {
+  (tab, elsewhere) = (open_tab("/"), open_tab("/?round=2"))
+  tab.set_storage_full(true)
+  press_keys(tab, "4 right")
+  tab.hide()
+  tab.show()
+  tab.set_storage_full(false)
+  press_keys(elsewhere, "h")
+  expect candidates(tab) == ["45689", anything, anything]
+}
+
+// A win needs Chromium, which is too slow to open for each of many generated runs.
+test "two tabs on one round show the same board, whichever makes each move" {
   set_time_limit(120s)
   (one, other) = (open_tab("/?round=2"), open_tab("/?round=2"))
-  for (is_first, action) in moves {
-    press_keys(if is_first { one } else { other }, action.keys)
+  moves = ["1 f right", "2 r right", "2 backspace", "h", "ctrl+z", "ctrl+shift+z", "c"]
+  var rng = random.new(1)
+  for _ in 0..40 {
+    press_keys(if rng.below(2) == 0 { one } else { other }, moves[rng.below(moves.size)])
     expect candidates(one) == candidates(other)
   }
 }

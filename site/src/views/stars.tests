@@ -51,9 +51,9 @@ test "two tabs on one round earn \"Every answer\" between them" {
   set_time_limit(120s)
   (one, other) = (open_tab("/?round=2"), open_tab("/?round=2"))
   press_keys(one, one_below_three)
-  press_keys(other, one_below_three + " f")
+  press_keys(other, "3 f")
   expect earned(other) == ["Won", "No hints"]
-  press_keys(one, "2 f")
+  press_keys(one, "3 f 2 f")
   for tab in [one, other] {
     expect found(tab) == ["1 < 3", "1 < 2", "1 < 5"]
     expect earned(tab) == ["Won", "No hints", "Every answer"]
@@ -93,7 +93,7 @@ test "a hint in one tab counts against a win in another" {
   set_time_limit(120s)
   (one, other) = (open_tab("/"), open_tab("/"))
   one.click("Hint")
-  press_keys(other, first_round_keys)
+  press_keys(other, "c {first_round_keys}")
   expect found(other) == ["3 + 4 = 7"] and earned(other) == ["Won"]
 }
 
