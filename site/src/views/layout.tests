@@ -1,26 +1,48 @@
-import test_tabs { css, open_tab, wait }
+import test_tabs { BrowserTab, css, open_tab, wait }
 import ../page_helpers { first_round_keys, press_keys }
 
-test "the largest round fits the window, and the applause covers nothing" with test_tabs {
-  set_time_limit(120s)
-  tab = open_tab("/?round=14")
-  press_keys(tab, "h h h h h h h h h")
-  for (width, height) in [(1366, 650), (768, 1024), (360, 640), (740, 360)] {
-    tab.resize(width, height)
-    wait(2s)
-    expect not tab.overflows_horizontally(css("html"))
-    boxes = [".demand", ".top-buttons", ".frame", ".applause", ".remark", ".controls"].map(
-      selector => tab.bounding_box(css(selector))
-    )
-    for index, box in boxes {
-      expect 0.0 <= box.x and box.x + box.width <= F64(width)
-      expect 0.0 <= box.y and box.y + box.height <= F64(height)
-      expect not boxes[..index].any(other => other.overlaps(box))
+with test_tabs
+
+const parts: List<Text> = [
+  ".logo", ".demand", ".answers", ".top-buttons", ".frame", ".applause", ".remark", ".controls",
+]
+
+// Phones either way up, with and without the browser's bars, and then small and large windows.
+const window_sizes: List<(Int, Int)> = [
+  (320, 454), (320, 568), (360, 560), (360, 640), (390, 664), (412, 780), (568, 320), (667, 331),
+  (740, 360), (844, 340), (500, 500), (640, 400), (730, 540), (768, 1024), (1110, 700), (1366, 650),
+]
+
+fn faults(tab: BrowserTab, width: Int, height: Int) -> List<Text> {
+  var found = List<Text>()
+  if tab.overflows_horizontally(css("html")) { found.push("the page scrolls sideways") }
+  (count, row) = (tab.bounding_box(css(".answers p")), tab.bounding_box(css(".answers")))
+  if count.height > row.height or count.width > row.width { found.push("the count is cropped") }
+  boxes = parts.map(part => tab.bounding_box(css(part)))
+  for index, box in boxes {
+    is_inside = 0.0 <= box.x <= F64(width) - box.width and 0.0 <= box.y <= F64(height) - box.height
+    if not is_inside { found.push("{parts[index]} is off the screen") }
+    for earlier in 0..index {
+      if box.overlaps(boxes[earlier]) { found.push("{parts[index]} covers {parts[earlier]}") }
     }
+  }
+
+  found
+}
+
+// These have the narrowest display, the longest question, the most pieces and the longest title.
+test "a round that's won fits the window, and nothing covers anything else" {
+  set_time_limit(240s)
+  tab = open_tab("/?round={each(2, 9, 14, 9999)}")
+  tab.set_reduced_motion(true)
+  for _ in 0..2 { press_keys(tab, "c" + " h".repeat(9)) }
+  for (width, height) in window_sizes {
+    tab.resize(width, height)
+    expect faults(tab, width, height).map(fault => "{width} by {height}: {fault}") == []
   }
 }
 
-test "a phone on its side has room for the way on from the first round" with test_tabs {
+test "a phone on its side has room for the way on from the first round" {
   tab = open_tab("/")
   tab.resize(844, 340)
   press_keys(tab, first_round_keys)
@@ -29,14 +51,14 @@ test "a phone on its side has room for the way on from the first round" with tes
   expect link.y + link.height <= tab.bounding_box(css(".remark")).y
 }
 
-test "a narrow phone has room for the help button" with test_tabs {
+test "a narrow phone has room for the help button" {
   tab = open_tab("/?round=25")
   tab.resize(320, 568)
   button = tab.bounding_box("How to play")
   expect button.x + button.width <= 320.0
 }
 
-test "the count of answers can be read when they overflow their row" with test_tabs {
+test "the count of answers can be read when they overflow their row" {
   set_time_limit(120s)
   tab = open_tab("/?round=9")
   tab.resize(390, 664)
