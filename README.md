@@ -91,7 +91,7 @@ The compiler also checks that the page gets and follows hints only in `give_hint
 - That following hints from any position ends in a win.
 - Which board Undo and Redo bring back, which spot a dropped piece jumps to, and the order of the spots that a piece steps through.
 - That the page records each hint and each win, for the round in play, and that the record lasts through a reload and is shared between tabs. After every event in a page test, the board has to be the one that's saved for that round, and a win that's lit has to be in the record.
-- Everything on the screen: that wires are drawn on the bars that they count for, the signs and small digits, dragging, touch, keys, the stars that are shown, saving and the layout at four window sizes. The tests check which notes are played, but not how they sound.
+- Everything on the screen: that wires are drawn on the bars that they count for, the signs and small digits, dragging, touch, keys, the stars that are shown, saving and the layout at seventeen window sizes. The tests check which notes are played, but not how they sound.
 
 ## The code
 

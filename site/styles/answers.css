@@ -13,7 +13,7 @@
   scrollbar-width: none;
 }
 
-.answers p { margin: 0; color: var(--lilac); }
+.answers p { flex: none; margin: 0; color: var(--lilac); }
 
 .answers ul {
   display: flex;
@@ -38,9 +38,10 @@
   color: var(--gold);
 }
 
+/* In a low window the stage is narrow, so this takes all the width that's beside it too. */
 .over-tray {
   position: absolute;
-  inset: auto 0 0;
+  inset: auto calc(50% - 50cqw) 0;
   display: grid;
   place-items: center;
   container-type: size;
@@ -103,17 +104,28 @@
 .star-list li:nth-child(2) .star { animation-delay: 0.6s; }
 .star-list li:nth-child(3) .star { animation-delay: 0.75s; }
 
-/* A long, low tray has room for only one row. */
-@container (max-height: 160px) and (min-width: 440px) {
-  .applause { grid-auto-flow: column; align-items: center; gap: 20px; }
-  .applause p { max-width: 13em; }
-  .applause > div { flex-wrap: nowrap; }
+/* As the room shrinks, the sentence goes first, and then the names of the stars. */
+@container (max-height: 170px) {
   .star-list .star { width: 30px; height: 30px; }
 }
 
-@container (max-height: 160px) and (max-width: 760px) {
+@container ((max-height: 170px) and (max-width: 860px)) or (max-height: 70px) {
   .applause p { display: none; }
+}
+
+@container ((max-height: 170px) and (max-width: 860px)) or (max-width: 440px) {
   .applause :is(button, .button) { padding-inline: 12px; font-size: 0.9rem; }
+}
+
+@container (max-height: 104px) and (max-width: 570px) {
+  .star-list li { width: auto; font-size: 0; }
+}
+
+/* A long, low tray has room for only one row. */
+@container ((max-height: 170px) and (min-width: 570px)) or ((max-height: 104px) and (min-width: 400px)) {
+  .applause { grid-auto-flow: column; align-items: center; gap: clamp(8px, 2cqw, 20px); }
+  .applause p { max-width: 13em; }
+  .applause > div { flex-wrap: nowrap; }
 }
 
 @keyframes pop {

@@ -50,7 +50,8 @@
 .top-buttons .icon { width: 44px; }
 .round-button { font-weight: 700; }
 
-@media (max-width: 1100px) and (min-height: 560px), (max-width: 720px) and (orientation: portrait) {
+@media (max-width: 1100px) and (min-height: 560px),
+  (max-width: 720px) and ((orientation: portrait) or (min-height: 440px)) {
   .top-bar { grid-template: "logo buttons" "question question" / 1fr auto; gap: 10px 6px; }
 }
 
@@ -58,4 +59,10 @@
   .logo { font-size: 1.25rem; }
   .top-buttons { gap: 4px; }
   .round-button .stars { display: none; }
+}
+
+@media (max-width: 359px) {
+  .logo { font-size: 1rem; }
+  .round-button > svg { display: none; }
+  .studio .round-button { padding-inline: 8px; }
 }

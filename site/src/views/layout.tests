@@ -10,7 +10,8 @@ const parts: List<Text> = [
 // Phones either way up, with and without the browser's bars, and then small and large windows.
 const window_sizes: List<(Int, Int)> = [
   (320, 454), (320, 568), (360, 560), (360, 640), (390, 664), (412, 780), (568, 320), (667, 331),
-  (740, 360), (844, 340), (500, 500), (640, 400), (730, 540), (768, 1024), (1110, 700), (1366, 650),
+  (740, 360), (844, 340), (500, 500), (540, 521), (640, 400), (730, 540), (768, 1024), (1110, 700),
+  (1366, 650),
 ]
 
 fn faults(tab: BrowserTab, width: Int, height: Int) -> List<Text> {
