@@ -78,7 +78,7 @@ Each of these holds in any call that returns. None says that the page never pani
 - Recording a board adds an answer exactly when the board is correct and its statement, as written, isn't there yet. It adds that statement and no other. Recording a hint adds none.
 - A round gains "No hints" exactly when a win is recorded with no hint recorded before its first win. Once a hint has been recorded first, nothing that's recorded later gives it that star.
 - A round gains "Every answer" exactly when a win is recorded and each of its answers is then in the record. So it's never gained while the pieces can make a statement that isn't there.
-- The answers that are wanted for a hint are all ones that haven't been found, for as long as there's such an answer.
+- The answers that are wanted for a hint are exactly those that haven't been found, or all of them once each has been.
 - A round's own board, once recorded, comes back with every piece where it was.
 
 The compiler also checks that the page gets and follows hints only in `give_hint`, which is where they're recorded.

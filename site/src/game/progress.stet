@@ -49,8 +49,12 @@ pub fn Record.unfound(self, round: Round) -> List<List<Digit>> {
 // Hints lead to a new answer, for as long as there is one.
 pub fn Record.wanted(self, round: Round) -> List<List<Digit>> {
   claim result.is_empty() == round.answers.is_empty()
-  claim every answer in result {
-    round.answers.has(answer) and (@has_each_answer(round) or not @found.has(round.write(answer)))
+
+  // None is left out, or a hint could take apart a board that's on the way to it.
+  claim every answer: List<Digit> {
+    result.has(answer)
+      == (round.answers.has(answer)
+        and (@has_each_answer(round) or not @found.has(round.write(answer))))
   }
 
   unfound = @unfound(round)
