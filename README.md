@@ -21,7 +21,7 @@ It's written in Stet, whose pages are experimental, and it has been tried only i
 | Flip it | Right-click it, or press Flip | F |
 | Take it off | Drag it away, or press Put back | Backspace |
 
-A piece that doesn't fit lies loose where it was dropped, and counts for nothing until it's turned or moved so that it does. Hint places one piece, or takes off one that's in the way, and leads toward an answer that you haven't found.
+A piece that doesn't fit lies loose where it was dropped, and counts for nothing until it's turned or moved so that it does. It goes back to the tray if another is selected. Hint places one piece, or takes off one that's in the way, and leads toward an answer that you haven't found.
 
 A round has three stars: "Won", "No hints" and "Every answer". A star that you've earned is never taken away.
 
@@ -44,6 +44,12 @@ The brief left these open, and they were decided here:
 - Each digit has one form. The 6 and the 9 have tails, the 7 has no hook, and the 1 is on the right.
 - A number may begin with a zero, so 3 + 4 = 07 wins. Equal numbers aren't rising, and a division by zero is never true.
 - The small digits under a position go by its bars alone. They don't say whether the remaining pieces could finish that digit, or whether the statement would then be true.
+
+## Open questions
+
+- Should a leading zero count where the round asks for "a two-digit total"? It does, and "Every answer" needs it. That affects 117 of the 769 rounds with that question, all encores, such as encore 5 with 1 + 5 = 06. Rewording the question would change no puzzle, and refusing the zero would.
+- Should damaged progress be salvaged? If any part of it can't be read, the page shows no stars and gives no warning. The next save replaces it, and keeps the old text under "progress.unread" in the browser's storage.
+- Should the keyboard's piece always be marked? A winning display marks none, so Tab and the number keys show nothing there. After a hint, the hinted piece is marked, but Enter and Space still move the one that has the focus.
 
 ## What's proved
 
@@ -72,7 +78,7 @@ Each of these holds in any call that returns. None says that the page never pani
 - The board that's shown is the one that the latest move left, apart from a piece that's being dragged.
 - Turn and Flip turn and flip the selected piece, and Put back returns it to the tray. A dragged piece that has a spot to land on lands there, the same way round. Stepping places a piece unless it fits nowhere that way round. Following a hint places its piece if that fits, or takes it off.
 
-**Progress,** whatever has been saved. The claims are in site/src/game/progress.stet.
+**Progress,** from any saved record that can be read. The claims are in site/src/game/progress.stet.
 
 - Recording a move or a hint never takes away a star or an answer, and changes no other round's record.
 - Recording a board adds an answer exactly when the board is correct and its statement, as written, isn't there yet. It adds that statement and no other. Recording a hint adds none.
@@ -89,7 +95,7 @@ The compiler also checks that the page gets and follows hints only in `give_hint
 - That each of the 9,999 rounds can be won, lists no answer twice, and has the same pieces and answers that it has always had. The test deals them all.
 - How a statement is written, which is also how an answer is saved. The test that no two are written alike tries every true statement.
 - That following hints from any position ends in a win.
-- Which board Undo and Redo bring back, which spot a dropped piece jumps to, and the order of the spots that a piece steps through.
+- Which board Undo and Redo bring back, whether a dropped piece jumps to a spot and to which, and the order of the spots that a piece steps through.
 - That the page records each hint and each win, for the round in play, and that the record lasts through a reload and is shared between tabs. After every event in a page test, the board has to be the one that's saved for that round, and a win that's lit has to be in the record.
 - Everything on the screen: that wires are drawn on the bars that they count for, the signs and small digits, dragging, touch, keys, the stars that are shown, saving and the layout at seventeen window sizes. The tests check which notes are played, but not how they sound.
 
