@@ -36,6 +36,14 @@ pub fn candidates(tab: BrowserTab) -> List<Text> {
   })
 }
 
+// The pieces that look selected, by a band along the wire, a lit cell or a loose piece's handle.
+pub fn marked(tab: BrowserTab) -> List<Int> {
+  List.filled_by(tab.count(css(".piece")), index => index + 1).filter(number => {
+    tint = ".tint-{number - 1}"
+    tab.is_visible(css("{tint} .grip, {tint}.cell.selected, {tint}.handle"))
+  })
+}
+
 pub fn press_keys(tab: BrowserTab, keys: Str) {
   for key in keys.words() { tab.press(key) }
 }

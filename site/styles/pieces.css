@@ -65,15 +65,17 @@
 .piece.dragged { transition: none; }
 #stage.dragging, #stage.dragging * { cursor: grabbing; }
 
-/* This wide stroke catches the pointer, and marks the selected piece on the display. */
+/* This wide stroke catches the pointer even while it's hidden, and shows to mark the selected piece
+   on the display. Tests can tell what's hidden, but not what's transparent. */
 .grip {
-  stroke: transparent;
+  visibility: hidden;
+  stroke: color-mix(in srgb, var(--tint) 24%, transparent);
   stroke-width: 46;
-  transition: stroke 0.2s;
+  pointer-events: stroke;
 }
 
 .halo, .ghost-wire { pointer-events: none; }
-.piece.placed.selected .grip { stroke: color-mix(in srgb, var(--tint) 24%, transparent); }
+.piece.placed.selected .grip { visibility: visible; }
 .piece:hover .halo, .piece.selected .halo { opacity: 0.9; }
 
 /* A loose piece has no power, and lies askew so that it can't be taken for a placed one. */
@@ -97,7 +99,7 @@
 }
 
 .won .piece { --tint: #ffb52e; }
-.won .piece.placed .grip { stroke: transparent; }
+.won .piece.placed.selected .grip { visibility: hidden; }
 .won .halo { opacity: 1; }
 .won .bare-wire { stroke: #4a3832; }
 .won .ticks { opacity: 0; }

@@ -1,6 +1,6 @@
 import test_tabs { css, open_tab }
 import ../page_helpers {
-  Silence, anything, candidates, first_round_keys, piece, point_in_tray, point_on_display,
+  Silence, anything, candidates, first_round_keys, marked, piece, point_in_tray, point_on_display,
   press_keys, remark,
 }
 import ../sound { Speaker }
@@ -70,4 +70,17 @@ test "a key turns a piece in the middle of a drag, and Escape gives the drag up"
   point_on_display(tab, 4.5, 1.5)
   tab.pointer_up()
   expect candidates(tab) == ["0268", anything, anything]
+}
+
+test "the selected piece is marked in the tray, on the display and where it lies loose" {
+  tab = open_tab("/?round=5")
+  expect marked(tab) == []
+  press_keys(tab, "2")
+  expect marked(tab) == [2]
+  press_keys(tab, "right 1 right")
+  expect marked(tab) == [1] and tab.count(css(".placed")) == 2
+  press_keys(tab, "5 r right r")
+  expect marked(tab) == [5] and tab.count(css(".loose")) == 1
+  press_keys(tab, "escape")
+  expect marked(tab) == []
 }
