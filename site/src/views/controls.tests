@@ -84,3 +84,43 @@ test "the selected piece is marked in the tray, on the display and where it lies
   press_keys(tab, "escape")
   expect marked(tab) == []
 }
+
+test "Enter and Space step the piece that a hint marked, though another has the focus" {
+  tab = open_tab("/")
+  press_keys(tab, "2 h")
+  expect candidates(tab) == ["0134789", "03789", anything] and tab.is_focused(piece(2))
+  tab.press(each("enter", "space"))
+  expect marked(tab) == [1] and tab.count(css(".cell.filled")) == 3
+  expect candidates(tab) == [anything, "0134789", "03789"]
+}
+
+test "with no piece marked, Enter and Space mark the one that has the focus, and move nothing" {
+  (tab, key) = (open_tab("/"), each("enter", "space"))
+  press_keys(tab, each("1 escape", "1 right ctrl+z"))
+  tab.press(key)
+  expect marked(tab) == [1] and tab.count(css(".cell.filled")) == 4
+  tab.press(key)
+  expect marked(tab) == [1] and candidates(tab) == ["0134789", "03789", anything]
+}
+
+test "Enter and Space on a button press it, and step no piece" {
+  (tab, key) = (open_tab("/"), each("enter", "space"))
+  press_keys(tab, "4 tab tab tab")
+  expect tab.is_focused("Hint")
+  press_keys(tab, "{key} {key}")
+  expect tab.count(css(".placed")) == 2 and tab.is_focused("Hint")
+}
+
+test "a winning display marks the piece that F will flip" {
+  tab = open_tab("/?round=2")
+  press_keys(tab, "h h h")
+  for (key, number) in [("1", 1), ("tab", 2), ("tab", 3)] {
+    tab.press(key)
+    expect marked(tab) == [number] and remark(tab) == "1 < 2 is correct!"
+  }
+
+  tab.press("f")
+  expect marked(tab) == [3] and remark(tab) == "1 < 3 is correct!"
+  tab.press("escape")
+  expect marked(tab) == []
+}
