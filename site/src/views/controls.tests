@@ -1,4 +1,5 @@
-import test_tabs { css, open_tab }
+import random
+import test_tabs { BrowserTab, css, open_tab }
 import ../page_helpers {
   Silence, anything, candidates, first_round_keys, marked, piece, point_in_tray, point_on_display,
   press_keys, remark,
@@ -123,4 +124,50 @@ test "a winning display marks the piece that F will flip" {
   expect marked(tab) == [3] and remark(tab) == "1 < 3 is correct!"
   tab.press("escape")
   expect marked(tab) == []
+}
+
+// How each piece lies, and where.
+fn pieces(tab: BrowserTab) -> List<Text> {
+  List.filled_by(tab.count(css(".piece")), index => tab.name_of(piece(index + 1)))
+}
+
+const moving_keys: List<Text> = ["enter", "space", "left", "right", "r", "f", "backspace"]
+
+// These part the mark from the focus in every way that there is.
+const other_steps: List<Text> = [
+  "1", "2", "3", "tab", "shift+tab", "escape", "h", "h", "h", "ctrl+z", "ctrl+shift+z", "c",
+  "press", "release",
+]
+
+// A win needs Chromium, which is too slow to open for each of many generated runs.
+test "whatever came before, the selected piece is marked, and keys move no other" {
+  set_time_limit(240s)
+  tab = open_tab("/?round=2")
+  var rng = random.new(each(1, 2)), is_pressed = false, wins = 0, drags = 0
+  for _ in 0..150 {
+    steps = if rng.below(3) == 0 { moving_keys } else { other_steps }
+    step = steps[rng.below(steps.size)]
+    if step is "enter" | "space" and tab.count(css(".piece:focus")) == 0 { continue }
+    (was_marked, before) = (marked(tab), pieces(tab))
+    if step is "press" | "release" {
+      if is_pressed { tab.pointer_up() }
+      is_pressed = step == "press" and tab.count(css(".won")) == 0
+      if not is_pressed { continue }
+      point_in_tray(tab, rng.below(3) + 1)
+      tab.pointer_down()
+      point_on_display(tab, F64(rng.below(4)), 1.0)
+    } else {
+      tab.press(step)
+    }
+
+    expect marked(tab) == [1, 2, 3].filter(it => tab.count(css("#piece-{it}.selected")) == 1)
+    if moving_keys.has(step) {
+      for index, now in pieces(tab) { expect now == before[index] or was_marked == [index + 1] }
+    }
+
+    wins += tab.count(css(".won .piece.selected"))
+    drags += tab.count(css(".dragged"))
+  }
+
+  expect wins > 0 and drags > 0
 }
