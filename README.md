@@ -21,6 +21,8 @@ It's written in Stet, whose pages are experimental, and it has been tried only i
 | Flip it | Right-click it, or press Flip | F |
 | Take it off | Drag it away, or press Put back | Backspace |
 
+The selected piece is always marked, and it's the only one that these keys move. On a winning display its mark is a blue band, and the wires stay gold. On any piece, Enter and Space do what → does. If none is selected, they select the one that has the focus, and move nothing. On a button or a link, they're the browser's own.
+
 A piece that doesn't fit lies loose where it was dropped, and counts for nothing until it's turned or moved so that it does. It goes back to the tray if another is selected. Hint places one piece, or takes off one that's in the way, and leads toward an answer that you haven't found.
 
 A round has three stars: "Won", "No hints" and "Every answer". A star that you've earned is never taken away.
@@ -49,7 +51,6 @@ The brief left these open, and they were decided here:
 
 - Should a leading zero count where the round asks for "a two-digit total"? It does, and "Every answer" needs it. That affects 117 of the 769 rounds with that question, all encores, such as encore 5 with 1 + 5 = 06. Rewording the question would change no puzzle, and refusing the zero would.
 - Should damaged progress be salvaged? If any part of it can't be read, the page shows no stars and gives no warning. The next save replaces it, and keeps the old text under "progress.unread" in the browser's storage.
-- Should the keyboard's piece always be marked? A winning display marks none, so Tab and the number keys show nothing there. After a hint, the hinted piece is marked, but Enter and Space still move the one that has the focus.
 
 ## What's proved
 
@@ -97,6 +98,7 @@ The compiler also checks that the page gets and follows hints only in `give_hint
 - That following hints from any position ends in a win.
 - Which board Undo and Redo bring back, whether a dropped piece jumps to a spot and to which, and the order of the spots that a piece steps through.
 - That the page records each hint and each win, for the round in play, and that the record lasts through a reload and is shared between tabs. After every event in a page test, the board has to be the one that's saved for that round, and a win that's lit has to be in the record.
+- That the selected piece is the one that's marked, and that each key makes its move without selecting another first. The tests see that a mark shows, but not its color.
 - Everything on the screen: that wires are drawn on the bars that they count for, the signs and small digits, dragging, touch, keys, the stars that are shown, saving and the layout at seventeen window sizes. The tests check which notes are played, but not how they sound.
 
 ## The code

@@ -94,7 +94,7 @@ pub fn step(is_forward: Bool) {
   if not has_room { @aside = host.no_room }
 }
 
-pub fn step_piece(piece: Int) {
-  play(game => game.select(piece))
-  step(true)
+// The focus stays behind when a hint, Escape or Undo changes which piece is selected.
+pub fn step_or_select(focused: Int) {
+  if @game.selected is none { play(game => game.select(focused)) } else { step(true) }
 }

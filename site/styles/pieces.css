@@ -66,7 +66,7 @@
 #stage.dragging, #stage.dragging * { cursor: grabbing; }
 
 /* This wide stroke catches the pointer even while it's hidden, and shows to mark the selected piece
-   on the display. Tests can tell what's hidden, but not what's transparent. */
+   out of the tray. Tests can tell what's hidden, but not what's transparent. */
 .grip {
   visibility: hidden;
   stroke: color-mix(in srgb, var(--tint) 24%, transparent);
@@ -75,7 +75,7 @@
 }
 
 .halo, .ghost-wire { pointer-events: none; }
-.piece.placed.selected .grip { visibility: visible; }
+.piece.selected:is(.placed, .dragged) .grip { visibility: visible; }
 .piece:hover .halo, .piece.selected .halo { opacity: 0.9; }
 
 /* A loose piece has no power, and lies askew so that it can't be taken for a placed one. */
@@ -99,11 +99,14 @@
 }
 
 .won .piece { --tint: #ffb52e; }
-.won .piece.placed.selected .grip { visibility: hidden; }
 .won .halo { opacity: 1; }
 .won .bare-wire { stroke: #4a3832; }
 .won .ticks { opacity: 0; }
 .halo, .gas, .core { transition: stroke 0.4s, opacity 0.2s; }
+
+/* Every wire is gold by now, so the mark is blue, and has no glow over it to wash it out. */
+.won .grip { stroke: #4468ff99; }
+.won .piece.selected .halo { opacity: 0; }
 
 .spark {
   fill: var(--tint);

@@ -172,8 +172,8 @@ view Pieces() {
       aria-label={describe_piece(session.game, piece)}
       on.pointerdown={@pressed_piece = piece}
       on.focus={if @press is none { play(game => game.select(piece)) }}
-      on.keydown.enter={session.step_piece(piece)}
-      on.keydown.space.prevent={session.step_piece(piece)}
+      on.keydown.enter={session.step_or_select(piece)}
+      on.keydown.space.prevent={session.step_or_select(piece)}
     />
   }
 
