@@ -1,4 +1,4 @@
-import test_tabs { BrowserTab, css, open_tab, wait }
+import test_tabs { BoundingBox, BrowserTab, css, open_tab, wait }
 import ../page_helpers { first_round_keys, press_keys }
 
 with test_tabs
@@ -66,4 +66,59 @@ test "the count of answers can be read when they overflow their row" {
   for _ in 0..2 { press_keys(tab, "c" + " h".repeat(7)) }
   count = tab.bounding_box(css(".answers p", text: "2 of 4 answers found"))
   expect count.height <= tab.bounding_box(css(".answers")).height
+}
+
+fn is_within(inner: BoundingBox, outer: BoundingBox) -> Bool {
+  outer.x - 0.5 <= inner.x <= outer.x + outer.width - inner.width + 0.5
+    and outer.y - 0.5 <= inner.y <= outer.y + outer.height - inner.height + 0.5
+}
+
+// The found answers that show in full, after a press of the button that lists them if there is one.
+fn readable_answers(tab: BrowserTab) -> List<Text> {
+  has_button = tab.is_visible(css(".answers button"))
+  if has_button { tab.click(css(".answers button")) }
+  holder = if has_button { ".floating-panel" } else { ".answers" }
+  (room, window) = (tab.bounding_box(css(holder)), tab.bounding_box(css(".studio")))
+  boxes = tab.bounding_boxes(css("{holder} .found"))
+  var readable = List<Text>()
+  for index, answer in tab.texts(css("{holder} .found")) {
+    box = boxes[index]
+    if is_within(box, room)
+        and is_within(box, window)
+        and boxes.count(other => other.overlaps(box)) == 1
+        and not tab.overflows_horizontally(css("{holder} .found", text: answer)) {
+      readable.push(answer)
+    }
+  }
+
+  if has_button { tab.click(css(".answers button")) }
+  readable
+}
+
+// Hints find a round's answers in this order.
+const round_14: List<Text> = ["67 − 18 = 49", "67 − 19 = 48", "67 − 48 = 19", "67 − 49 = 18"]
+
+const encore_104: List<Text> = [
+  "27 − 06 = 21", "57 − 06 = 51", "72 − 10 = 62", "75 − 10 = 65", "96 − 21 = 75", "96 − 25 = 71",
+]
+
+test "each answer that's found on a phone can be read, and the display stays where it was" {
+  set_time_limit(240s)
+  (number, answers, width, height) = each(
+    (14, round_14, 390, 844),
+    (14, round_14, 360, 740),
+    (119, encore_104, 320, 568),
+    (119, encore_104, 844, 390),
+  )
+
+  tab = open_tab("/?round={number}")
+  tab.set_reduced_motion(true)
+  tab.resize(width, height)
+  display = tab.bounding_box(css(".frame"))
+  for count in 1..=answers.size {
+    press_keys(tab, "c" + " h".repeat(9))
+    expect readable_answers(tab) == answers[..count]
+    expect tab.is_visible("{count} of {answers.size} answers found")
+    expect tab.bounding_box(css(".frame")) == display
+  }
 }
