@@ -1,4 +1,5 @@
 import test_tabs { BoundingBox, BrowserTab, css, open_tab, wait }
+import ../game/rounds { Round }
 import ../page_helpers { first_round_keys, press_keys }
 
 with test_tabs
@@ -120,5 +121,29 @@ test "each answer that's found on a phone can be read, and the display stays whe
     expect readable_answers(tab) == answers[..count]
     expect tab.is_visible("{count} of {answers.size} answers found")
     expect tab.bounding_box(css(".frame")) == display
+  }
+}
+
+// These have the shortest answers, and then six of the longest under the longest title.
+test "however many answers are found, each window shows them all, and keeps the display still" {
+  set_time_limit(480s)
+  round = Round(each(2, 9724))
+  tab = open_tab("/?round={round.number}")
+  tab.set_reduced_motion(true)
+  displays = window_sizes.map(((width, height)) => {
+    tab.resize(width, height)
+    tab.bounding_box(css(".frame"))
+  })
+
+  answers = round.answers.map(answer => round.write(answer))
+  for count in 1..=answers.size {
+    press_keys(tab, "c" + " h".repeat(round.empty_board.wires.size))
+    for index, (width, height) in window_sizes {
+      tab.resize(width, height)
+      var found = faults(tab, width, height)
+      if readable_answers(tab) != answers[..count] { found.push("an answer can't be read") }
+      if tab.bounding_box(css(".frame")) != displays[index] { found.push("the display has moved") }
+      expect found.map(fault => "{width} by {height}, with {count} found: {fault}") == []
+    }
   }
 }
