@@ -127,7 +127,9 @@
 
   .studio > .top-bar { grid-area: top; }
   .stage-area { grid-area: stage; }
-  .remark { grid-area: remark; min-height: 1.3em; font-size: 0.85rem; }
+
+  /* The longest line has to fit in one row, or the stage would jump. */
+  .remark { grid-area: remark; min-height: 1.3em; font-size: clamp(0.7rem, 2.05vw, 0.85rem); }
 
   .controls {
     display: grid;
