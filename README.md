@@ -25,6 +25,8 @@ The selected piece is always marked, and it's the only one that these keys move.
 
 A piece that doesn't fit lies loose where it was dropped, and counts for nothing until it's turned or moved so that it does. It goes back to the tray if another is selected. Hint places one piece, or takes off one that's in the way, and leads toward an answer that you haven't found.
 
+The answers that you've found are listed under the question. When they don't fit there, their count becomes a button that opens the list, so the display never moves to make room. The face-down "?" of each other answer is shown only while they all fit too.
+
 A round has three stars: "Won", "No hints" and "Every answer". A star that you've earned is never taken away.
 
 - A round earns "No hints" exactly when it's first won before any hint has been taken in it. That goes by when the hint was taken, however little it helped, so one that takes a piece off counts like one that places a piece.
@@ -99,7 +101,7 @@ The compiler also checks that the page gets and follows hints only in `give_hint
 - Which board Undo and Redo bring back, whether a dropped piece jumps to a spot and to which, and the order of the spots that a piece steps through.
 - That the page records each hint and each win, for the round in play, and that the record lasts through a reload and is shared between tabs. After every event in a page test, the board has to be the one that's saved for that round, and a win that's lit has to be in the record.
 - That the selected piece is the one that's marked, and that each key makes its move without selecting another first. The tests see that a mark shows, but not its color.
-- Everything on the screen: that wires are drawn on the bars that they count for, the signs and small digits, dragging, touch, keys, the stars that are shown, saving and the layout at seventeen window sizes. The tests check which notes are played, but not how they sound.
+- Everything on the screen: that wires are drawn on the bars that they count for, the signs and small digits, dragging, touch, keys, the stars that are shown, saving and the layout at seventeen window sizes, at each of which every found answer has to be readable and the display has to keep still. The tests check which notes are played, but not how they sound.
 
 ## The code
 
@@ -110,7 +112,7 @@ The compiler also checks that the page gets and follows hints only in `give_hint
 | session.stet, sound.stet | The page's state, and its speaker |
 | views/ | The stage, the buttons and the dialogs. Their styles are in site/styles |
 
-It uses Stet's look, icons, dialog, shortcuts, extra/undo and extra/gestures. These parts were left:
+It uses Stet's look, icons, dialog, popover, shortcuts, extra/undo and extra/gestures. These parts were left:
 
 - extra/sortable puts rows in order, and a piece here goes to a place on a drawing. Its `dragging` helper is made for lists that scroll, and the stage doesn't.
 - Toasts would cover the tray or the buttons, so the host's one line carries every message.

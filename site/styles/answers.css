@@ -1,29 +1,35 @@
 /* The answers that have been found, and the panel that greets a new one. */
 
+/* If the face-down answers don't fit, they wrap out of sight together. */
 .answers {
+  position: relative;
   display: flex;
-  align-items: center;
+  flex-wrap: wrap;
   justify-content: safe center;
-  gap: 10px;
-  height: 30px;
+  gap: 0 6px;
   margin-top: 4px;
-  overflow-x: auto;
+  overflow: clip;
   font-size: 0.85rem;
-  white-space: nowrap;
-  scrollbar-width: none;
 }
 
-.answers p { flex: none; margin: 0; color: var(--lilac); }
+.so-far, .face-down { height: 100%; }
+.so-far { display: flex; align-items: center; gap: 10px; min-width: 0; }
+.so-far .count { margin: 0; color: var(--lilac); }
+.count { white-space: nowrap; }
 
-.answers ul {
+.answer-list {
   display: flex;
+  flex-wrap: wrap;
+  align-items: center;
+  justify-content: center;
   gap: 6px;
   margin: 0;
   padding: 0;
+  font-size: 0.85rem;
   list-style: none;
 }
 
-.answers li {
+.answer-list li {
   margin: 0;
   padding: 1px 12px;
   border: 1px dashed #8f7fc7;
@@ -32,11 +38,31 @@
   font-weight: 700;
 }
 
-.answers .found {
+.answer-list .found {
   border: 1px solid var(--gold);
   background: #ffc24722;
   color: var(--gold);
 }
+
+.crowded { overflow: visible; }
+.crowded :is(.so-far, .face-down) { visibility: hidden; }
+
+.studio .answers > button {
+  position: absolute;
+  height: 100%;
+  min-height: 0;
+  gap: 4px;
+  padding: 0 8px 0 12px;
+  border: 1px solid var(--gold);
+  border-radius: 99px;
+  color: var(--gold);
+  font-size: inherit;
+}
+
+/* This makes it as tall to a finger as the other buttons. */
+.answers > button::after { content: ""; position: absolute; inset: -8px 0; }
+
+.answers [role=dialog] { border: 2px solid #e0a23c; background: #1b1138; }
 
 /* In a low window the stage is narrow, so this takes all the width that's beside it too. */
 .over-tray {

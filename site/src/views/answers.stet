@@ -1,5 +1,8 @@
 // The round's answers, and what to do once one of them is on the display.
+import browser
 import icons { Icon }
+import widgets/floating { Placement }
+import widgets/menus { Popover }
 import ../game/rounds
 import ../session { play }
 import ./stars { StarList }
@@ -7,17 +10,47 @@ import ./stars { StarList }
 live found = session.record.found
 live left_count = session.record.unfound(session.round).size
 
-// Those that haven't been found are shown face down.
-pub view Answers() {
-  live total = session.round.answers.size
+// In pixels. The row never grows, since that would move the display.
+const row_height = 30
 
-  <div class="answers">
-    <p>"{@found.size} of {@total.with_noun("answer", "answers")} found"</p>
-    <ul aria-label="Answers">
-      for index, answer in @found key index { <li class="found">{answer}</li> }
-      for _ in 0..@left_count { <li aria-label="Not found yet">"?"</li> }
-    </ul>
+// Those that haven't been found are shown face down, if there's room. When there's none for those
+// that have, the count becomes a button that lists them.
+pub view Answers() {
+  var is_wrapping = false
+  live is_crowded = @is_wrapping and not @found.is_empty()
+  live count = "{@found.size} of {session.round.answers.size.with_noun("answer", "answers")} found"
+
+  // The list keeps its place while it's hidden, so this also hears when it fits again.
+  fn watch(list: HTMLElement) {
+    ResizeObserver(_ => @is_wrapping = list.offset_height > row_height).observe(list)
+  }
+
+  <div class="answers" class.crowded={@is_crowded} style.height="{row_height}px">
+    <div class="so-far">
+      <p class="count">{@count}</p>
+      if not @found.is_empty() { <FoundList on.mount={watch(element)}/> }
+    </div>
+    if @left_count > 0 {
+      <ul class="answer-list face-down" aria-label="Other answers">
+        for _ in 0..@left_count { <li aria-label="Not found yet">"?"</li> }
+      </ul>
+    }
+    if @is_crowded {
+      <Popover popup_label="Answers found" placement={Placement { align: :center }}>
+        view label() {
+          <span class="count">{@count}</span>
+          <Icon name={icons.chevron_down}/>
+        }
+        <FoundList/>
+      </Popover>
+    }
   </div>
+}
+
+view FoundList(...ul) {
+  <ul class="answer-list" aria-label="Answers" ...>
+    for index, answer in @found key index { <li class="found">{answer}</li> }
+  </ul>
 }
 
 // This takes the place of the tray, which is empty by now.

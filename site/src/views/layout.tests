@@ -1,6 +1,6 @@
-import test_tabs { BoundingBox, BrowserTab, css, open_tab, wait }
+import test_tabs { BoundingBox, BrowserTab, css, open_blank_tab, open_tab, role, wait }
 import ../game/rounds { Round }
-import ../page_helpers { first_round_keys, press_keys }
+import ../page_helpers { first_round_keys, marked, press_keys }
 
 with test_tabs
 
@@ -15,11 +15,16 @@ const window_sizes: List<(Int, Int)> = [
   (1366, 650),
 ]
 
+fn is_within(inner: BoundingBox, outer: BoundingBox) -> Bool {
+  outer.x - 0.5 <= inner.x <= outer.x + outer.width - inner.width + 0.5
+    and outer.y - 0.5 <= inner.y <= outer.y + outer.height - inner.height + 0.5
+}
+
 fn faults(tab: BrowserTab, width: Int, height: Int) -> List<Text> {
   var found = List<Text>()
   if tab.overflows_horizontally(css("html")) { found.push("the page scrolls sideways") }
-  (count, row) = (tab.bounding_box(css(".answers p")), tab.bounding_box(css(".answers")))
-  if count.height > row.height or count.width > row.width { found.push("the count is cropped") }
+  (count, row) = (tab.bounding_box(css(".answers .count")), tab.bounding_box(css(".answers")))
+  if not is_within(count, row) { found.push("the count is cropped") }
   boxes = parts.map(part => tab.bounding_box(css(part)))
   for index, box in boxes {
     is_inside = 0.0 <= box.x <= F64(width) - box.width and 0.0 <= box.y <= F64(height) - box.height
@@ -65,13 +70,8 @@ test "the count of answers can be read when they overflow their row" {
   tab = open_tab("/?round=9")
   tab.resize(390, 664)
   for _ in 0..2 { press_keys(tab, "c" + " h".repeat(7)) }
-  count = tab.bounding_box(css(".answers p", text: "2 of 4 answers found"))
+  count = tab.bounding_box(css(".answers .count", text: "2 of 4 answers found"))
   expect count.height <= tab.bounding_box(css(".answers")).height
-}
-
-fn is_within(inner: BoundingBox, outer: BoundingBox) -> Bool {
-  outer.x - 0.5 <= inner.x <= outer.x + outer.width - inner.width + 0.5
-    and outer.y - 0.5 <= inner.y <= outer.y + outer.height - inner.height + 0.5
 }
 
 // The found answers that show in full, after a press of the button that lists them if there is one.
@@ -146,4 +146,34 @@ test "however many answers are found, each window shows them all, and keeps the 
       expect found.map(fault => "{width} by {height}, with {count} found: {fault}") == []
     }
   }
+}
+
+test "the answers have a button only while they don't fit, and a finger or the keys can press it" {
+  set_time_limit(120s)
+  tab = open_blank_tab()
+  tab.add_touch_screen()
+  tab.visit("/?round=14")
+  for _ in 0..3 { press_keys(tab, "c" + " h".repeat(9)) }
+  button = role(:button, "3 of 4 answers found")
+  expect tab.texts(css(".answers li")) == round_14[..3] + ["?"] and not tab.is_visible(button)
+
+  tab.resize(360, 740)
+  expect tab.texts(css(".answers li")) == []
+  tab.tap(button)
+  expect tab.texts(css(".answers li")) == round_14[..3]
+  tab.tap(css(".remark"))
+  for key in ["enter", "space"] {
+    press_keys(tab, "1" + " shift+tab".repeat(4))
+    expect tab.is_focused(button) and tab.texts(css(".answers li")) == []
+    tab.press(key)
+    expect tab.texts(css(".answers li")) == round_14[..3]
+    tab.press("escape")
+    expect tab.is_focused(button) and marked(tab) == [1] and tab.count(css(".won")) == 1
+  }
+
+  tab.resize(1280, 800)
+  expect tab.texts(css(".answers li")) == round_14[..3] + ["?"] and not tab.is_visible(button)
+  tab.resize(360, 740)
+  tab.click("On to round 15")
+  expect tab.is_visible("0 of 1 answer found") and not tab.is_visible(css(".answers button"))
 }
