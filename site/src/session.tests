@@ -47,6 +47,17 @@ test "there's no other to find once every answer is in" {
   expect not tab.is_visible("Find another")
 }
 
+test "a round whose numbers may begin with a zero doesn't ask for two digits" {
+  for (number, question) in [
+    (20, "Make two numbers add up"),
+    (15, "Make a correct long sum"),
+    (10, "Take one number away from another"),
+    (119, "Make a correct long subtraction"),
+  ] {
+    expect open_tab("/?round={number}").texts(css(".demand")) == [question]
+  }
+}
+
 test "a later visit finds the same round, as it was left" {
   tab = open_tab("/?round=3")
   press_keys(tab, "1 right")
