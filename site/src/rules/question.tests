@@ -23,3 +23,9 @@ test "a division leaves nothing over, and is never by zero" {
   expect not Question.division.is_true([5, 7, 7, 8])
   expect not Question.division.is_true([0, 0, 0, 5])
 }
+
+// Any number that has two positions may be one like 06, which nobody would call two digits.
+test "a question doesn't count digits where a number may begin with a zero" {
+  padded = Question.all.filter(question => question.widths.has(2))
+  expect padded.filter(question => question.demand.contains("digit")) == []
+}
