@@ -51,7 +51,6 @@ The brief left these open, and they were decided here:
 
 ## Open questions
 
-- Should a leading zero count where the round asks for "a two-digit total"? It does, and "Every answer" needs it. That affects 117 of the 769 rounds with that question, all encores, such as encore 5 with 1 + 5 = 06. Rewording the question would change no puzzle, and refusing the zero would.
 - Should damaged progress be salvaged? If any part of it can't be read, the page shows no stars and gives no warning. The next save replaces it, and keeps the old text under "progress.unread" in the browser's storage.
 
 ## What's proved

@@ -17,12 +17,12 @@ pub table Question | relation: Relation | widths: List<Int> | demand: Str {
   four_rising      | :rising            | [1, 1, 1, 1]      | "Make four numbers in rising order"
   five_rising      | :rising            | [1, 1, 1, 1, 1]   | "Make five numbers in rising order"
   small_sum        | :sum               | [1, 1, 1]         | "Make a correct sum"
-  carrying_sum     | :sum               | [1, 1, 2]         | "Make a sum with a two-digit total"
+  carrying_sum     | :sum               | [1, 1, 2]         | "Make two numbers add up"
   triple_sum       | :sum               | [1, 1, 1, 2]      | "Make three numbers add up"
-  long_sum         | :sum               | [2, 2, 2]         | "Make a correct two-digit sum"
+  long_sum         | :sum               | [2, 2, 2]         | "Make a correct long sum"
   small_take_away  | :difference        | [1, 1, 1]         | "Make a correct subtraction"
-  take_away        | :difference        | [2, 1, 2]         | "Take one digit away from two"
-  long_take_away   | :difference        | [2, 2, 2]         | "Make a correct two-digit subtraction"
+  take_away        | :difference        | [2, 1, 2]         | "Take one number away from another"
+  long_take_away   | :difference        | [2, 2, 2]         | "Make a correct long subtraction"
   times_table      | :product           | [1, 1, 2]         | "Make a line of the times tables"
   long_product     | :product           | [2, 1, 2]         | "Make a correct multiplication"
   division         | :quotient          | [2, 1, 1]         | "Make a division with nothing left over"
