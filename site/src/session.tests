@@ -143,6 +143,25 @@ test "the game can be played though what's saved is damaged, or nothing can be s
   expect tab.texts(css(".answers li")) == ["3 + 4 = 7", "?"]
 }
 
+const warning = "Your saved progress couldn’t be read, so the show starts afresh."
+
+test "the host warns of progress that can't be read, until a hint, and the old text is kept" {
+  tab = open_tab("/")
+  press_keys(tab, first_round_keys)
+  text = tab.stored(:local, "progress") else panic("the win was saved")
+  damaged = each("\{", text.replace(`"row":0`, `"row":999`))
+  tab.store(:local, "progress", damaged)
+  tab.visit("/?round=2")
+  expect remark(tab) == warning
+  tab.click(css(".round-button"))
+  expect tab.is_visible("You have 0 of the show’s 45 stars.")
+  tab.click("Close")
+  tab.press("h")
+  expect remark(tab) == "Try that one there. You’re on the way to an answer."
+  tab.reload()
+  expect remark(tab) == "2 pieces to go." and tab.stored(:local, "progress.unread") == damaged
+}
+
 test "hints put right a wrong start, and then win the round" {
   tab = open_tab("/?round=3")
   press_keys(tab, "4 r right")
