@@ -49,9 +49,17 @@ The brief left these open, and they were decided here:
 - A number may begin with a zero, so 3 + 4 = 07 wins. Equal numbers aren't rising, and a division by zero is never true.
 - The small digits under a position go by its bars alone. They don't say whether the remaining pieces could finish that digit, or whether the statement would then be true.
 
-## Open questions
+## The owner's decisions
 
-- Should damaged progress be salvaged? If any part of it can't be read, the page shows no stars and gives no warning. The next save replaces it, and keeps the old text under "progress.unread" in the browser's storage.
+- A leading zero counts toward "Every answer" like any true statement, as 1 + 5 = 06 does in encore 5. So no question says how many digits a number has.
+- The selected piece is always marked, and keys move no other. Every found answer can be read in full, on a phone too. "How to play" has the details.
+- When the page opens on progress that it can't read, the show starts afresh, and the old text is kept under "progress.unread" in the browser's storage. The host warns of that until the first move, hint or change of round. Turning, flipping or dragging a piece is a move there, even in the tray, and selecting one isn't.
+
+These limits are accepted:
+
+- Damaged progress isn't salvaged, however little of it is damaged.
+- Two tabs that save at the same instant can lose one change.
+- The encores rely on Stet's `random` giving the same numbers, as the end of this page explains.
 
 ## What's proved
 
@@ -99,6 +107,7 @@ The compiler also checks that the page gets and follows hints only in `give_hint
 - That following hints from any position ends in a win.
 - Which board Undo and Redo bring back, whether a dropped piece jumps to a spot and to which, and the order of the spots that a piece steps through.
 - That the page records each hint and each win, for the round in play, and that the record lasts through a reload and is shared between tabs. After every event in a page test, the board has to be the one that's saved for that round, and a win that's lit has to be in the record.
+- That the host warns of progress that can't be read, and for how long.
 - That the selected piece is the one that's marked, and that each key makes its move without selecting another first. The tests see that a mark shows, but not its color.
 - Everything on the screen: that wires are drawn on the bars that they count for, the signs and small digits, dragging, touch, keys, the stars that are shown, saving and the layout at seventeen window sizes, at each of which every found answer has to be readable and the display has to keep still. The tests check which notes are played, but not how they sound.
 

@@ -34,7 +34,7 @@ tested claim @game.settled == @progress.board(@round)
 tested claim if @board.verdict() is :correct(digits) { @record.found.has(@round.write(digits)) }
 
 // Something that the host says in place of the usual remark, until the next move.
-var aside: Remark? = none
+var aside: Remark? = if @saved.is_unreadable { host.progress_lost } else { none }
 pub live remark = @aside else host.remark(@game)
 
 pub fn address_of(number: RoundNumber) -> Href { "?round={number}" }
@@ -70,8 +70,11 @@ fn start_from_saved() {
 // Every move is made through this.
 pub fn play(move: fn(edit Game)) {
   before = copy @game.settled
-  @aside = none
+  arrangement = @game.arrangement()
   move(edit @game)
+
+  // Selecting a piece or leaving the window comes here too, and that warning has to outlast them.
+  if @aside != host.progress_lost or @game.arrangement() != arrangement { @aside = none }
   if @game.settled == before { return }
   (this_round, after) = (@round, @game.settled)
   @saved.change(it => it.note(this_round, after))

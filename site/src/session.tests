@@ -205,7 +205,7 @@ test "the warning is given just for unreadable progress, until a move, hint or c
         tab.click("How to play")
         tab.click("Close")
       }
-      :play_elsewhere => press_keys(open_tab("/?round=3"), "h")
+      :play_elsewhere => press_keys(open_tab("/?round=3"), "c h")
     }
 
     expect (remark(tab) == warning) == is_damaged

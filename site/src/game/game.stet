@@ -66,6 +66,11 @@ pub fn Game.whereabouts(self, piece: Int) -> Whereabouts {
   if @is_dragging() { :dragged(aim) } else { :loose(aim) }
 }
 
+// How each piece lies and where, on the display or off it.
+pub fn Game.arrangement(self) -> List<(Pose, Whereabouts)> {
+  List.filled_by(@board.wires.size, piece => (@pose(piece), @whereabouts(piece)))
+}
+
 // The spot that the selected piece would take if it were let go now.
 pub fn Game.landing(self) -> Spot? {
   claim if result is some(spot) {
