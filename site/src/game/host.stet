@@ -8,7 +8,9 @@ pub type Tone = calm | warning | cheer
 pub data Remark { text: Text, tone: Tone = :calm }
 
 pub const no_room = warning("It doesn’t fit anywhere this way round. Turn it or flip it.")
-pub const progress_lost = warning("Your saved progress couldn’t be read, so the show starts afresh.")
+
+pub const progress_lost =
+  warning("Your saved progress couldn’t be read, so the show starts afresh.")
 
 // `is_after_new` says that answers which have been found were left out of account.
 pub fn on_hint(advice: Advice, is_after_new: Bool) -> Remark {
