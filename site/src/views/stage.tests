@@ -1,6 +1,7 @@
 import test_tabs { BrowserTab, css, open_blank_tab, open_tab, role, wait }
 import ../page_helpers {
-  anything, candidates, drag_on, point_in_tray, point_on_display, press_keys, remark,
+  anything, candidates, click_here, drag_on, marked, point_in_tray, point_on_display, press_keys,
+  remark,
 }
 
 with test_tabs
@@ -76,6 +77,15 @@ test "a right-click flips a piece" {
   point_on_display(tab, 0.0, 1.5)
   tab.right_click(css("#stage"))
   expect candidates(tab) == ["035689", anything, anything]
+}
+
+test "a press just beside an unmarked wire selects its piece" {
+  tab = open_tab("/")
+  drag_on(tab, 4, 0.5, 1.5)
+  press_keys(tab, "escape")
+  point_on_display(tab, -0.2, 1.5)
+  click_here(tab)
+  expect marked(tab) == [4]
 }
 
 test "a press doesn't outlast its round" {
