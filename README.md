@@ -2,7 +2,7 @@
 
 A quiz show's scoreboard has fallen apart into bends of glowing wire. Turn them, flip them and fit them back until every digit is whole and the statement is true. Nobody says which numbers to make, and many sets of pieces have more than one answer.
 
-There are fifteen rounds, from `? < ?` to `?? + ?? = ??`, and then thousands of encores that are cut to order. Each has its own address, such as `/?round=12`, and is the same puzzle for everyone. Progress is kept in the browser. Tabs that have the same round open share its board, and a move in one clears the others' Undo.
+There are fifteen rounds, from `? < ?` to `?? + ?? = ??`, and then thousands of encores that are cut to order. Each has its own address, such as `/?round=12`, and is the same puzzle for everyone. Progress is kept in the browser. Tabs that have the same round open share its board and its pencil, and a move in one clears the others' Undo.
 
 It's written in Stet, whose pages are experimental, and it has been tried only in Chromium.
 
@@ -20,6 +20,7 @@ It's written in Stet, whose pages are experimental, and it has been tried only i
 | Turn it | Tap it again, or press Turn | R |
 | Flip it | Right-click it, or press Flip | F |
 | Take it off | Drag it away, or press Put back | Backspace |
+| Pencil in a guess | Press Pencil | P |
 
 The selected piece is always marked, and it's the only one that these keys move. On a winning display its mark is a blue band, and the wires stay gold. On any piece, Enter and Space do what → does. If none is selected, they select the one that has the focus, and move nothing. On a button or a link, they're the browser's own.
 
@@ -33,6 +34,37 @@ A round has three stars: "Won", "No hints" and "Every answer". A star that you'v
 - Once a hint has come before the first win, no later answer earns that star. Undo, Clear, a reload and a visit to another round don't wipe the hint out.
 - Hints after the first win cost nothing, and a hint never affects another round.
 - Progress that an earlier version of the page saved keeps all of its answers and stars. A saved round that has had a hint, and lacks "No hints", can't earn it.
+
+## Pencilling in a guess
+
+Pencil opens a pad in the tray's place, on the first position, and lets go of the selected piece. Each position takes one digit, or is left blank. The pencil is only a note: it never changes where a piece fits, which small digits are offered, or what wins.
+
+| To | With a mouse or a finger | With keys |
+|-|-|-|
+| Choose a position | Tap it on the pad, or on the display clear of any wire | ← and →, which stop at the ends |
+| Fill it and go on to the next, staying on the last | Tap a digit | 0 to 9 |
+| Blank it | Press Blank | Backspace |
+| Blank every one | Press "Rub out all" | |
+| Close the pad | Press Done or Pencil | Escape or P |
+
+Blank, "Rub out all" and Done stand in for Turn, Flip and Put back while the pad is open. Hint, Undo, Redo and Clear still work. Selecting a piece closes the pad, even when a hint does it, and so does a win or a change of round. Another tab's move closes it only by winning.
+
+**On the display,** a pencilled digit is a hatched stencil. Any digit may be pencilled. One that doesn't fit the placed bars stays, and is crossed out as clashing. A screen reader is told both. On a winning display the stencils are hidden, and Pencil is unavailable.
+
+**The tally** gives the bars in the pencilled digits and in all of the round's pieces, as in "9 of 12 bars pencilled", and says how many true statements fit. It never lists them. A statement fits exactly when it:
+
+- is true, and has every pencilled digit in its place,
+- has a digit in each position that still fits the placed bars, and
+- has as many bars as all of the pieces.
+
+It makes no difference whether the pieces can make it, or whether you've found it. Neither pencilling nor the tally is a hint.
+
+**Hints follow the pencil.** The wanted answers are those that you haven't found, or all of them once you have.
+
+- If any has every pencilled digit, Hint leads toward those alone. When it takes off a piece that only the pencil rules out, the host says "No answer has those digits and pieces, so I’ve taken a piece off.", since the usual line would be false.
+- Otherwise it moves no piece, not even a loose one, and rubs out one digit. Of the wanted answers that differ from the pencil in the fewest positions, it takes the leftmost digit that differs from at least one. A blank never differs. This is a hint like any other, for the stars.
+
+**Each change to the pencil is a move,** and one step of Undo and Redo. It makes no sound, and it's saved with its round. Opening the pad, choosing a position and writing a digit over itself aren't moves. Clear leaves the pencil alone, and "Find another" rubs it out in the same step. Progress that an earlier version saved opens with nothing pencilled.
 
 ## The rules
 
@@ -53,11 +85,12 @@ The brief left these open, and they were decided here:
 
 - A leading zero counts toward "Every answer" like any true statement, as 1 + 5 = 06 does in encore 5. So no question says how many digits a number has.
 - The selected piece is always marked, and keys move no other. Every found answer can be read in full, on a phone too. "How to play" has the details.
-- When the page opens on progress that it can't read, the show starts afresh, and the old text is kept under "progress.unread" in the browser's storage. The host warns of that until the first move, hint or change of round. Turning, flipping or dragging a piece is a move there, even in the tray, and selecting one isn't.
+- When the page opens on progress that it can't read, the show starts afresh, and the old text is kept under "progress.unread" in the browser's storage. The host warns of that until the first move, hint or change of round. Turning, flipping or dragging a piece is a move there, even in the tray, and so is a change to the pencil. Selecting a piece or opening the pad isn't.
 
 These limits are accepted:
 
 - Damaged progress isn't salvaged, however little of it is damaged.
+- Progress that's damaged while the page is open gets no warning.
 - Two tabs that save at the same instant can lose one change.
 - The encores rely on Stet's `random` giving the same numbers, as the end of this page explains.
 
