@@ -139,6 +139,9 @@ pub fn Board.lift(edit self, piece: Int) {
 
 pub fn Board.placed_count(self) -> Int { @spots.count(spot => spot is not none) }
 
+// The bars in all of the pieces, placed or not.
+pub fn Board.bar_count(self) -> Int { @wires.sum(wire => wire.bars.size) }
+
 pub fn Board.is_lit(self, position: Position, bar: Bar) -> Bool {
   claim result == any piece in 0..@wires.size {
     @spots[piece] is some(spot)
