@@ -7,6 +7,7 @@ import ./game/host { Remark }
 import ./game/progress { Progress }
 import ./game/rounds { Round, RoundNumber }
 import ./rules/hints
+import ./rules/pencil { Pencil }
 import ./sound
 
 live saved = storage.slot("progress", Progress(), on.outside_change: follow_other_tab())
@@ -16,7 +17,7 @@ pub live progress = @saved.value
 live addressed: RoundNumber? = RoundNumber.of((router.query("round") else "").to_int() else 0)
 
 pub var round = Round(@addressed else @progress.latest_round)
-pub var game = Game(@progress.board(@round))
+pub var game = Game(@progress.board(@round), Pencil.blank(@round.empty_board.question))
 
 // These change far less often than the game does during a drag.
 pub live board = @game.board
@@ -63,7 +64,7 @@ fn follow_other_tab() {
 
 // This forgets the moves to undo, since they led to some other board.
 fn start_from_saved() {
-  @game = Game(@progress.board(@round))
+  @game = Game(@progress.board(@round), Pencil.blank(@round.empty_board.question))
   @aside = none
 }
 

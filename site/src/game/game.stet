@@ -1,9 +1,11 @@
-// A round in play: the board, and the piece that the player has in hand. Places are on the grid of
-// rules/grid.stet, and a piece's place is that of its center.
+// A round in play: the board, the pencil, and the piece that the player has in hand. Places are on
+// the grid of rules/grid.stet, and a piece's place is that of its center.
 import extra/undo
 import ../rules/board { Board }
-import ../rules/grid { Pose, Spot, digit_pitch }
+import ../rules/digits { Digit }
+import ../rules/grid { Pose, Position, Spot, digit_pitch }
 import ../rules/hints { Advice }
+import ../rules/pencil { Pencil }
 import ../rules/spots { open_spots }
 import ../rules/wire { Wire }
 import ./vector { Vector, bounds }
@@ -17,8 +19,12 @@ pub type Misfit = off_the_bars | bar_taken
 
 pub type Whereabouts = in_tray | dragged(Vector) | loose(Vector) | placed(Vector)
 
+// What the moves have left. It's what Undo brings back, and what's saved.
+pub data Work { board: Board, pencil: Pencil }
+
 pub type Game {
   pub readonly board: Board,
+  pub readonly pencil: Pencil,
   pub readonly selected: Int? = none,
   // How each piece lies while it isn't placed.
   poses: List<Pose>,
@@ -28,14 +34,18 @@ pub type Game {
   grip: Vector? = none,
   // The board as it was when the latest move ended.
   pub readonly settled: Board,
-  history: undo.History<Board> = undo.History<Board>.new(),
+  history: undo.History<Work> = undo.History<Work>.new(),
 }
   claim every pub method {
     if old @is_in_step() { @is_in_step() }
   }
   // A move changes no piece but the selected one, and never the question or a piece's shape.
-  claim every pub method except [clear, undo, redo] {
+  claim every pub method except [clear, find_another, undo, redo] {
     if old @is_in_step() { @settled.differs_only_in(old @settled, @selected) }
+  }
+  // Moving the pieces, or clearing them, leaves the pencil alone.
+  claim every pub method except [write, rub_out_all, find_another, undo, redo] {
+    @pencil == old @pencil
   }
 
 // The board that's shown is the settled one, apart from a piece that's being dragged. This is
@@ -45,11 +55,13 @@ pub spec fn Game.is_in_step(self) -> Bool {
   @selected is not none and @aim is not none and @board.differs_only_in(@settled, @selected)
 }
 
-pub fn Game.new(board: Board) -> Game {
-  claim result.is_in_step() and result.board == board
+pub fn Game.new(board: Board, pencil: Pencil) -> Game {
+  claim result.is_in_step() and result.board == board and result.pencil == pencil
 
-  Game { board, poses: List.filled(board.wires.size, Pose {}), settled: board }
+  Game { board, pencil, poses: List.filled(board.wires.size, Pose {}), settled: board }
 }
+
+pub fn Game.work(self) -> Work { Work { board: @settled, pencil: @pencil } }
 
 pub fn center(wire: Wire, spot: Spot) -> Vector {
   bounds(wire.joints.map(joint => spot.apply(joint))).center
@@ -263,9 +275,44 @@ pub fn Game.clear(edit self) {
   claim if old @is_in_step() { @board.is_same_puzzle(old @board) }
   claim every spot in @board.spots { spot is none }
 
-  @select(none)
-  for piece in 0..@board.wires.size { @lift(piece) }
+  @lift_all()
   @settle()
+}
+
+// Clears the display and rubs out the pencil, in one step.
+pub fn Game.find_another(edit self) {
+  claim if old @is_in_step() { @board.is_same_puzzle(old @board) }
+  claim every spot in @board.spots { spot is none }
+  claim @pencil.is_blank()
+
+  @lift_all()
+  @settle_on(Work { board: @board, pencil: Pencil.blank(@board.question) })
+}
+
+// Pencils a digit in, or with none blanks the position.
+pub fn Game.write(edit self, position: Position, digit: Digit?) {
+  claim @pencil.digits == (old @pencil.digits).with_item_at(position, digit)
+  claim @has_pieces_as_in(old self)
+
+  var pencil = @pencil
+  pencil.digits[position] = digit
+  @settle_on(Work { board: @settled, pencil })
+}
+
+pub fn Game.rub_out_all(edit self) {
+  claim @pencil.is_blank() and @has_pieces_as_in(old self)
+
+  @settle_on(Work { board: @settled, pencil: Pencil.blank(@board.question) })
+}
+
+// Whether the games differ in nothing but their pencils and what there is to undo.
+spec fn Game.has_pieces_as_in(self, other: Game) -> Bool {
+  @board == other.board
+    and @settled == other.settled
+    and @selected == other.selected
+    and @poses == other.poses
+    and identical(@aim, other.aim)
+    and identical(@grip, other.grip)
 }
 
 pub fn Game.can_undo(self) -> Bool { @history.can_undo() }
@@ -274,14 +321,27 @@ pub fn Game.can_redo(self) -> Bool { @history.can_redo() }
 
 pub fn Game.undo(edit self) {
   @select(none)
-  @history.undo(edit @settled)
-  @board = @settled
+  var work = @work()
+  @history.undo(edit work)
+  @go_to(work)
 }
 
 pub fn Game.redo(edit self) {
   @select(none)
-  @history.redo(edit @settled)
-  @board = @settled
+  var work = @work()
+  @history.redo(edit work)
+  @go_to(work)
+}
+
+fn Game.go_to(edit self, work: Work) {
+  @board = work.board
+  @settled = work.board
+  @pencil = work.pencil
+}
+
+fn Game.lift_all(edit self) {
+  @select(none)
+  for piece in 0..@board.wires.size { @lift(piece) }
 }
 
 fn Game.lift(edit self, piece: Int) {
@@ -308,7 +368,12 @@ fn Game.is_over_display(self, place: Vector) -> Bool {
   -reach <= place.x <= right + reach and -reach <= place.y <= 4.0 + reach
 }
 
+fn Game.settle(edit self) { @settle_on(Work { board: @board, pencil: @pencil }) }
+
 // Ends a move. One that left the display as it was isn't worth undoing.
-fn Game.settle(edit self) {
-  if @board != @settled { @history.record(replace(edit @settled, @board)) }
+fn Game.settle_on(edit self, take work: Work) {
+  if work == @work() { return }
+  @history.record(@work())
+  @settled = work.board
+  @pencil = work.pencil
 }

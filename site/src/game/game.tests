@@ -1,11 +1,11 @@
-import ../rules/helpers { at, board_of }
+import ../rules/helpers { at, board_of, pencil_of }
 import ../rules/hints
 import ../rules/statements { true_statements }
 
 fn place(x: F64, y: F64) -> Vector { Vector { x, y } }
 
 // A corner, a 7 and another corner, for a display of two digits.
-fn new_game() -> Game { Game(board_of(:two_rising, "RD RDD RD")) }
+fn new_game() -> Game { Game(board_of(:two_rising, "RD RDD RD"), pencil_of("__")) }
 
 fn Game.drag(edit self, piece: Int, to: Vector) {
   @pick_up(piece, place(0.0, 12.0))
@@ -136,6 +136,37 @@ test "a move that changes nothing on the display isn't a step to undo" {
   expect not game.can_undo()
 }
 
+test "each change to the pencil is a step to undo, in order with the pieces' moves" {
+  var game = new_game()
+  game.write(0, 3)
+  game.drag(0, place(1.0, 1.0))
+  game.write(1, 4)
+  game.write(1, 4)
+  game.rub_out_all()
+  game.rub_out_all()
+  game.write(0, none)
+  for (pencil, placed) in [("34", 1), ("3_", 1), ("3_", 0), ("__", 0)] {
+    game.undo()
+    expect game.pencil == pencil_of(pencil) and game.board.placed_count() == placed
+  }
+
+  expect not game.can_undo()
+}
+
+test "Clear leaves the pencil, and \"Find another\" rubs it out in the same step" {
+  var game = new_game()
+  game.write(1, 7)
+  game.drag(0, place(1.0, 1.0))
+  before = game.work()
+  game.find_another()
+  expect game.pencil.is_blank() and game.board.placed_count() == 0
+  game.undo()
+  expect game.work() == before
+  game.clear()
+  expect game.pencil == pencil_of("_7") and game.board.placed_count() == 0
+}
+
+type Side = Int where 0 <= it <= 1
 type Piece = Int where 0 <= it <= 2
 type Across = Int where -2 <= it <= 8
 type Down = Int where -2 <= it <= 7
@@ -152,7 +183,10 @@ type Move =
   | step(Bool)
   | put_back
   | hint
+  | write(Side, Digit?)
+  | rub_out_all
   | clear
+  | find_another
   | undo
   | redo
 
@@ -171,7 +205,10 @@ fn Game.make(edit self, move: Move) {
     :hint => if hints.hint(@settled, true_statements(:two_rising)) is some(hint) {
       @follow(hint.advice)
     }
+    :write(position, digit) => @write(position, digit)
+    :rub_out_all => @rub_out_all()
     :clear => @clear()
+    :find_another => @find_another()
     :undo => @undo()
     :redo => @redo()
   }
@@ -192,26 +229,28 @@ test "after any moves, no piece is stuck in the air, and undo leads back to the 
 
   game.cancel_drag()
   while game.can_undo() { game.undo() }
-  expect game.board.placed_count() == 0
+  expect game.board.placed_count() == 0 and game.pencil.is_blank()
 }
 
 // Undo and Redo are a library's, so no claim says which board they bring back.
-test "Undo and Redo step through just the boards that the moves have left" (moves: List<Move>) {
-  var game = Game(board_of(:two_rising, "RrDD UR LD"))
-  var boards: List<Board> = [game.board], current = 0
+test "Undo and Redo step through just the boards and pencils that the moves have left" (
+  moves: List<Move>,
+) {
+  var game = Game(board_of(:two_rising, "RrDD UR LD"), pencil_of("__"))
+  var works: List<Work> = [game.work()], current = 0
   for move in moves {
     game.make(move)
     if move is :undo {
       current = max(current - 1, 0)
     } else if move is :redo {
-      current = min(current + 1, boards.size - 1)
-    } else if game.settled != boards[current] {
+      current = min(current + 1, works.size - 1)
+    } else if game.work() != works[current] {
       current += 1
-      boards.truncate(current)
-      boards.push(game.settled)
+      works.truncate(current)
+      works.push(game.work())
     }
 
-    expect game.settled == boards[current]
-    expect game.can_undo() == (current > 0) and game.can_redo() == (current < boards.size - 1)
+    expect game.work() == works[current]
+    expect game.can_undo() == (current > 0) and game.can_redo() == (current < works.size - 1)
   }
 }

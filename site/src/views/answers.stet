@@ -70,7 +70,7 @@ pub view Applause() {
     </p>
     <div>
       if @left_count > 0 {
-        <button on.click={play(game => game.clear())}>"Find another"</button>
+        <button on.click={play(game => game.find_another())}>"Find another"</button>
       }
       <a class="button primary" href={session.address_of(@next)}>
         "On to {rounds.title(@next).lower_ascii()}"
