@@ -2,12 +2,11 @@
 import router
 import storage
 import ./game/cues
-import ./game/game { Game }
+import ./game/game { Game, Work }
 import ./game/host { Remark }
 import ./game/progress { Progress }
 import ./game/rounds { Round, RoundNumber }
 import ./rules/hints
-import ./rules/pencil { Pencil }
 import ./sound
 
 live saved = storage.slot("progress", Progress(), on.outside_change: follow_other_tab())
@@ -17,10 +16,11 @@ pub live progress = @saved.value
 live addressed: RoundNumber? = RoundNumber.of((router.query("round") else "").to_int() else 0)
 
 pub var round = Round(@addressed else @progress.latest_round)
-pub var game = Game(@progress.board(@round), Pencil.blank(@round.empty_board.question))
+pub var game = Game(@progress.board(@round), @progress.pencil(@round))
 
 // These change far less often than the game does during a drag.
 pub live board = @game.board
+pub live pencil = @game.pencil
 pub live is_won = @board.verdict() is :correct(_)
 pub live record = @progress.record(@round.number)
 
@@ -28,8 +28,9 @@ pub live record = @progress.record(@round.number)
 tested claim @board.question == @round.empty_board.question
   and @board.wires == @round.empty_board.wires
 
-// A move saves the whole board, so it has to start from the one that's saved, whoever saved that.
-tested claim @game.settled == @progress.board(@round)
+// A move saves the whole board and pencil, so it has to start from those that are saved, whoever
+// saved them.
+tested claim @game.settled == @progress.board(@round) and @pencil == @progress.pencil(@round)
 
 // A win that lights up has been recorded.
 tested claim if @board.verdict() is :correct(digits) { @record.found.has(@round.write(digits)) }
@@ -59,27 +60,33 @@ task catch_up_on_return {
 }
 
 fn follow_other_tab() {
-  if @progress.board(@round) != @game.settled { start_from_saved() }
+  kept = Work { board: @progress.board(@round), pencil: @progress.pencil(@round) }
+  if kept != @game.work() { start_from_saved() }
 }
 
 // This forgets the moves to undo, since they led to some other board.
 fn start_from_saved() {
-  @game = Game(@progress.board(@round), Pencil.blank(@round.empty_board.question))
+  @game = Game(@progress.board(@round), @progress.pencil(@round))
   @aside = none
 }
 
 // Every move is made through this.
 pub fn play(move: fn(edit Game)) {
-  before = copy @game.settled
+  before = @game.work()
   arrangement = @game.arrangement()
   move(edit @game)
 
   // Selecting a piece or leaving the window comes here too, and that warning has to outlast them.
   if @aside != host.progress_lost or @game.arrangement() != arrangement { @aside = none }
-  if @game.settled == before { return }
-  (this_round, after) = (@round, @game.settled)
-  @saved.change(it => it.note(this_round, after))
-  sound.play(cues.tune(before, after))
+  (this_round, after) = (@round, @game.work())
+  if after == before { return }
+  @aside = none
+  @saved.change(it => {
+    it.note(this_round, after.board)
+    it.note_pencil(this_round, after.pencil)
+  })
+
+  if after.board != before.board { sound.play(cues.tune(before.board, after.board)) }
 }
 
 pub fn give_hint() {

@@ -3,6 +3,7 @@ import json { Json }
 import ../rules/board { Board }
 import ../rules/digits { Digit }
 import ../rules/grid { Spot }
+import ../rules/pencil { Pencil }
 import ./rounds { Round, RoundNumber, show_length }
 
 pub table Star | label: Str     | meaning: Str {
@@ -16,6 +17,7 @@ pub table Star | label: Str     | meaning: Str {
 // found after such a hint joins it, since nobody can tell which of them it helped with.
 pub data Record is Json {
   spots: List<Spot?> = [],
+  pencil: List<Digit?> = [],
   found: List<Text> = [],
   hinted: List<Text> = [],
   has_found_all: Bool = false,
@@ -114,7 +116,7 @@ pub fn Progress.note(edit self, round: Round, board: Board) {
       was.found
     }
 
-  claim @record(round.number).spots == board.spots
+  claim @record(round.number).spots == board.spots and @record(round.number).pencil == was.pencil
   claim @record(round.number).was_hinted_first() == was.was_hinted_first()
   claim every other: RoundNumber {
     other == round.number or @record(other) == old @record(other)
@@ -129,11 +131,22 @@ pub fn Progress.note(edit self, round: Round, board: Board) {
   if record.unfound(round).is_empty() { record.has_found_all = true }
 }
 
+pub fn Progress.note_pencil(edit self, round: Round, pencil: Pencil) {
+  // Pencilling isn't a hint, and changes no star, answer or piece.
+  claim @record(round.number) == Record { ..old @record(round.number), pencil: pencil.digits }
+  claim every other: RoundNumber {
+    other == round.number or @record(other) == old @record(other)
+  }
+
+  @records.get_or_insert(round.number, Record {}).pencil = pencil.digits
+}
+
 pub fn Progress.note_hint(edit self, round: Round, toward: [Digit]) {
   spec was = old @record(round.number)
   claim @record(round.number).was_hinted_first() == (was.was_hinted_first() or not was.has(:won))
   claim every star: Star { @record(round.number).has(star) == was.has(star) }
   claim @record(round.number).found == was.found and @record(round.number).spots == was.spots
+  claim @record(round.number).pencil == was.pencil
   claim every other: RoundNumber {
     other == round.number or @record(other) == old @record(other)
   }
@@ -187,4 +200,17 @@ pub fn Progress.board(self, round: Round) -> Board {
   }
 
   board
+}
+
+// The pencil as it was left. A position that wasn't saved is blank, as they all are in a record
+// from before there was a pencil.
+pub fn Progress.pencil(self, round: Round) -> Pencil {
+  spec kept = @record(round.number).pencil
+  claim result.digits.size == round.empty_board.question.digit_count()
+  claim if kept.size == result.digits.size { result.digits == kept }
+  claim if kept.is_empty() { result.is_blank() }
+
+  saved = @record(round.number).pencil
+  count = round.empty_board.question.digit_count()
+  Pencil { digits: List.filled_by(count, position => saved.get(position) else none) }
 }

@@ -1,4 +1,4 @@
-import ../rules/helpers { at }
+import ../rules/helpers { at, pencil_of }
 import ../rules/solver
 import ../rules/statements { true_statements }
 
@@ -20,6 +20,38 @@ test "saved spots that break the rules aren't placed" {
   }
 
   expect progress.board(Round(1)).spots == [none, none, at(0, 0), none]
+}
+
+test "a pencil is kept with its round, through a reload" {
+  var progress = Progress()
+  progress.note_pencil(Round(1), pencil_of("0_7"))
+  progress = json.decode_saved<Progress>(json.encode(progress))
+  expect progress.pencil(Round(1)) == pencil_of("0_7")
+  expect progress.pencil(Round(2)) == pencil_of("__")
+}
+
+test "a saved pencil of the wrong length gets one entry for each position" {
+  var progress = Progress()
+  progress.records[1] = Record { pencil: [3] }
+  progress.records[2] = Record { pencil: [1, none, 5, 5, 5, 5, 5] }
+  expect progress.pencil(Round(1)) == pencil_of("3__")
+  expect progress.pencil(Round(2)) == pencil_of("1_")
+}
+
+test "progress from before there was a pencil keeps everything, and has nothing pencilled" {
+  progress = json.decode_saved<Progress>(
+    `{"latest_round":2,"records":[[2,{"spots":[`
+      + `{"pose":{"turns":0,"is_flipped":false},"column":1,"row":0},null,null],`
+      + `"found":["1 < 2"],"hinted":["1 < 2"],"has_found_all":true}]]}`
+  )
+
+  expect progress.latest_round == 2 and progress.pencil(Round(2)) == pencil_of("__")
+  expect progress.record(2) == Record {
+    spots: [at(1, 0), none, none],
+    found: ["1 < 2"],
+    hinted: ["1 < 2"],
+    has_found_all: true,
+  }
 }
 
 test "a hint toward an answer that's already been found costs no star" {
