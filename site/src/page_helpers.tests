@@ -1,7 +1,9 @@
 // Ways to play as a person does, and to read back what's drawn.
 import test_tabs { BrowserTab, css, wait }
 import ./game/cues { Note }
+import ./rules/digits { all_digits, form }
 import ./sound { Speaker }
+import ./views/outlines { bars_path }
 
 // The simulated browser has no audio, so without this a test would have to move to Chromium.
 pub data Silence {}
@@ -34,6 +36,26 @@ pub fn candidates(tab: BrowserTab) -> List<Text> {
       .filter(digit => tab.count(css("{place} .possible[data-digit='{digit}']")) == 1)
       .join("")
   })
+}
+
+// The digits that the stencils are drawn as, such as "3_7".
+pub fn stencils(tab: BrowserTab) -> Text {
+  List
+    .filled_by(tab.count(css(".place")), position => {
+      stencil = css(".place:nth-of-type({position + 1}) .stencil")
+      if tab.count(stencil) == 0 { return "_" }
+      drawn = tab.attribute(stencil, "d")
+      digit = all_digits.first_where(it => drawn == bars_path(form(it), 100.0))
+      "{digit else panic("a stencil isn't a digit")}"
+    })
+    .join("")
+}
+
+// The positions that are crossed out, counted from 1.
+pub fn clashing(tab: BrowserTab) -> List<Int> {
+  List
+    .filled_by(tab.count(css(".place")), position => position + 1)
+    .filter(number => tab.is_visible(css(".place:nth-of-type({number}) .cross")))
 }
 
 // The pieces that look selected, by a band along the wire, a lit cell or a loose piece's handle.

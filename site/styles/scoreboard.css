@@ -31,6 +31,24 @@
   stroke-width: 19;
 }
 
+/* A stencil is hatched, and has square ends and no glow. It's wider than a wire, so it shows on
+   either side of one. */
+#stage .stencil {
+  stroke: #b9b4cf;
+  stroke-width: 30;
+  stroke-dasharray: 4 6;
+  stroke-linecap: butt;
+  opacity: 0.7;
+}
+
+#stage .stencil.clashing { stroke: #ffa3b5; }
+
+.cross {
+  stroke: #ffa3b5;
+  stroke-width: 1.5px;
+  vector-effect: non-scaling-stroke;
+}
+
 .sign {
   fill: var(--cream);
   font: 700 50px var(--font-heading);
@@ -52,9 +70,9 @@
 .candidate.shown rect { fill: var(--gold); }
 .candidate.shown path { stroke: #241300; }
 
-/* A whole digit's empty bars fade, so that it's easier to read. */
+/* A whole or pencilled digit's empty bars fade, so that it's easier to read. */
 .sockets { transition: stroke 0.3s; }
-.place.whole .sockets { stroke: #221a43; }
+.place.whole .sockets, .place:has(.stencil) .sockets { stroke: #221a43; }
 .place.broken .sockets { stroke: #6b1d35; }
 .won .place.whole .sockets { stroke: #1a1234; }
 .won .sign { fill: var(--gold); }

@@ -1,5 +1,6 @@
 // What the quiz's host has to say about the game.
 import ../rules/board { Board }
+import ../rules/digits { Digit }
 import ../rules/grid { Point, bar_at }
 import ../rules/hints { Advice }
 import ./game { Game }
@@ -95,4 +96,9 @@ fn describe_place(game: Game, piece: Int) -> Text {
 fn describe_bar(point: Point) -> Text {
   (position, bar) = bar_at(point)
   "digit {position + 1} {bar.name.replace("_", " ")}"
+}
+
+// What a screen reader is told of a pencilled digit.
+pub fn describe_pencilled(digit: Digit, clashes: Bool) -> Text {
+  if clashes { "Pencilled {digit}, which clashes with the placed bars" } else { "Pencilled {digit}" }
 }

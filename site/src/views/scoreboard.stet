@@ -1,8 +1,11 @@
-// The cabinet, its empty digits, and the digits that each could still become.
+// The cabinet, its empty digits, what's pencilled on each, and the digits that it could still
+// become.
+import ../game/host { describe_pencilled }
 import ../game/vector { Vector }
 import ../rules/board { Board }
 import ../rules/digits { Bar, Digit, all_digits, form }
 import ../rules/grid { Position, digit_pitch }
+import ../rules/pencil { Pencil }
 import ../rules/question { Question }
 import ./layout { Layout, bar_length, half_bar }
 import ./outlines { bars_path }
@@ -13,12 +16,15 @@ const bulb_spacing = 46.0
 // How far a number's window reaches past its bars.
 const window_margin = 26.0
 
-pub view Scoreboard(board: Board, layout: Layout) {
+// This goes from corner to corner of a digit, on the slant, where no wire can hide it.
+const cross_path = "M-14 -14L114 214M114 -14L-14 214"
+
+pub view Scoreboard(board: Board, pencil: Pencil, layout: Layout) {
   <Cabinet layout={layout}/>
   <g transform="translate({layout.origin.x} {layout.origin.y})">
     <Windows question={board.question}/>
     for position in 0..board.question.digit_count() {
-      <Place board={board} position={position} columns={layout.candidate_columns}/>
+      <Place board={board} pencil={pencil} position={position} columns={layout.candidate_columns}/>
     }
   </g>
 }
@@ -85,19 +91,23 @@ view Windows(question: Question) {
   }
 }
 
-view Place(board: Board, position: Position, columns: Int) {
+view Place(board: Board, pencil: Pencil, position: Position, columns: Int) {
   live shown = board.digit_at(position)
   live candidates = board.candidates(position)
+  live pencilled = pencil.digits[position]
+  live clashes = pencil.clashes(board, position)
+  live note = if @pencilled is some(digit) { ". {describe_pencilled(digit, @clashes)}" } else { "" }
 
   <g
     class="place"
     class.whole={@shown is not none}
     class.broken={@shown is none and board.placed_count() == board.wires.size}
     role="img"
-    aria-label="Digit {position + 1} {describe(@shown, @candidates)}"
+    aria-label="Digit {position + 1} {describe(@shown, @candidates)}{@note}"
     transform="translate({left_of(position)} 0)"
   >
     <path class="sockets" d={bars_path(Bar.all, bar_length)}/>
+    if @pencilled is some(digit) { <Stencil digit={digit} clashes={@clashes}/> }
     for digit in all_digits {
       <Candidate
         digit={digit}
@@ -113,6 +123,11 @@ fn describe(shown: Digit?, candidates: [Digit]) -> Text {
   others = candidates.filter(digit => shown != digit).map(digit => "{digit}").join(", ")
   digit = shown else return "could become {others}"
   if others.is_empty() { "is {digit}" } else { "is {digit}, and could become {others}" }
+}
+
+view Stencil(digit: Digit, clashes: Bool) {
+  <path class="stencil" class.clashing={clashes} d={bars_path(form(digit), bar_length)}/>
+  if clashes { <path class="cross" d={cross_path}/> }
 }
 
 view Candidate(digit: Digit, columns: Int, is_possible: Bool, is_shown: Bool) {

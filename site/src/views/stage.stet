@@ -2,6 +2,7 @@
 import extra/gestures
 import ../game/host { describe_piece }
 import ../game/vector { Vector }
+import ../rules/pencil { Pencil }
 import ../session { play }
 import ./answers { Applause }
 import ./layout { Layout, bar_length }
@@ -24,6 +25,9 @@ var press: Press? = none
 var pressed_piece: Int? = none
 
 live layout = Layout(session.board, @is_upright)
+
+// A winning display hides the pencil, from a screen reader too.
+live stencilled = if session.is_won { Pencil.blank(session.board.question) } else { session.pencil }
 
 fn window_is_upright() -> Bool {
   (width, height) = Window.size()
@@ -116,7 +120,7 @@ pub view Stage() {
         on.contextmenu={event.prevent_default()}
       >
         <Haze/>
-        <Scoreboard board={session.board} layout={@layout}/>
+        <Scoreboard board={session.board} pencil={@stencilled} layout={@layout}/>
         <Tray/>
         <Pieces key={session.round.number}/>
         if session.is_won { <Sparks layout={@layout}/> }
