@@ -3,6 +3,7 @@
 @import "./styles/scoreboard.css";
 @import "./styles/pieces.css";
 @import "./styles/answers.css";
+@import "./styles/pad.css";
 @import "./styles/top_bar.css";
 @import "./styles/panels.css";
 

@@ -58,6 +58,14 @@ pub fn clashing(tab: BrowserTab) -> List<Int> {
     .filter(number => tab.is_visible(css(".place:nth-of-type({number}) .cross")))
 }
 
+// The pad's two lines, or none while it's closed.
+pub fn tally(tab: BrowserTab) -> List<Text> { tab.texts(css(".pad-tally span")) }
+
+// The position that's chosen on the pad, counted from 1, or none while it's closed.
+pub fn chosen(tab: BrowserTab) -> Int? {
+  [1, 2, 3, 4, 5, 6].first_where(it => tab.count(css("#position-{it}[aria-pressed=true]")) == 1)
+}
+
 // The pieces that look selected, by a band along the wire, a lit cell or a loose piece's handle.
 pub fn marked(tab: BrowserTab) -> List<Int> {
   List.filled_by(tab.count(css(".piece")), index => index + 1).filter(number => {

@@ -6,6 +6,8 @@ import ./game/game { Game, Work }
 import ./game/host { Remark }
 import ./game/progress { Progress }
 import ./game/rounds { Round, RoundNumber }
+import ./rules/digits { Digit }
+import ./rules/grid { Position }
 import ./rules/hints
 import ./sound
 
@@ -35,6 +37,15 @@ tested claim @game.settled == @progress.board(@round) and @pencil == @progress.p
 // A win that lights up has been recorded.
 tested claim if @board.verdict() is :correct(digits) { @record.found.has(@round.write(digits)) }
 
+// The position that the pad will fill next, or none while the pad is closed.
+pub var chosen: Position? = none
+pub live is_pad_open = @chosen is not none
+
+// The pad has the keys to itself, and nothing is pencilled on a winning display.
+tested claim if @chosen is some(position) {
+  position < @board.question.digit_count() and @game.selected is none and not @is_won
+}
+
 // Something that the host says in place of the usual remark, until the next move.
 var aside: Remark? = if @saved.is_unreadable { host.progress_lost } else { none }
 pub live remark = @aside else host.remark(@game)
@@ -47,6 +58,7 @@ task follow_address {
   number = @addressed else return router.replace(address_of(@round.number))
   @saved.change(it => it.latest_round = number)
   if number == @round.number { return }
+  close_pad()
   @round = Round(number)
   start_from_saved()
 }
@@ -68,6 +80,7 @@ fn follow_other_tab() {
 fn start_from_saved() {
   @game = Game(@progress.board(@round), @progress.pencil(@round))
   @aside = none
+  if @is_won { close_pad() }
 }
 
 // Every move is made through this.
@@ -75,6 +88,7 @@ pub fn play(move: fn(edit Game)) {
   before = @game.work()
   arrangement = @game.arrangement()
   move(edit @game)
+  if @game.selected is not none or @is_won { close_pad() }
 
   // Selecting a piece or leaving the window comes here too, and that warning has to outlast them.
   if @aside != host.progress_lost or @game.arrangement() != arrangement { @aside = none }
@@ -108,4 +122,31 @@ pub fn step(is_forward: Bool) {
 // The focus stays behind when a hint, Escape or Undo changes which piece is selected.
 pub fn step_or_select(focused: Int) {
   if @game.selected is none { play(game => game.select(focused)) } else { step(true) }
+}
+
+pub fn open_pad() {
+  play(game => game.select(none))
+
+  // Letting go gives up a drag, which can put a win back.
+  if not @is_won { @chosen = 0 }
+}
+
+pub fn close_pad() { @chosen = none }
+
+// A position that's past either end leaves the choice where it was.
+pub fn choose(position: Int) {
+  if @is_pad_open and 0 <= position < @board.question.digit_count() { @chosen = position }
+}
+
+pub fn choose_neighbor(is_forward: Bool) {
+  if @chosen is some(position) {
+    choose(position + if is_forward { 1 } else { -1 })
+  }
+}
+
+// A digit goes on to the next position, and a blank stays.
+pub fn write(digit: Digit?) {
+  position = @chosen else return
+  play(game => game.write(position, digit))
+  if digit is not none { choose_neighbor(true) }
 }

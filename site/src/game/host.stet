@@ -100,5 +100,15 @@ fn describe_bar(point: Point) -> Text {
 
 // What a screen reader is told of a pencilled digit.
 pub fn describe_pencilled(digit: Digit, clashes: Bool) -> Text {
-  if clashes { "Pencilled {digit}, which clashes with the placed bars" } else { "Pencilled {digit}" }
+  if clashes {
+    "Pencilled {digit}, which clashes with the placed bars"
+  } else {
+    "Pencilled {digit}"
+  }
+}
+
+pub table describe_fits(count: Int) -> Text {
+  0    => "No true statement fits"
+  1    => "1 true statement fits"
+  else => "{count} true statements fit"
 }

@@ -34,7 +34,7 @@ pub view Help(on.close) {
         "Drag it, or tap it and then tap where it should go. Once it’s selected, each tap turns it. "
         "A right-click flips it. On a keyboard, select it with Tab or the keys 1 to 9."
       </p>
-      <shortcuts.Sheet commands={all_shortcuts}/>
+      <shortcuts.Sheet commands={all_shortcuts.filter(it => not it.id.is_for_pad())}/>
       <h3>"Three stars a round"</h3>
       <ul>
         for star in Star.all { <li><strong>"{star.label}."</strong> " {star.meaning}"</li> }

@@ -6,6 +6,7 @@ import ../rules/pencil { Pencil }
 import ../session { play }
 import ./answers { Applause }
 import ./layout { Layout, bar_length }
+import ./pad { Pad }
 import ./piece { Ghost, Piece }
 import ./scoreboard { Scoreboard }
 import ./sparks { Sparks }
@@ -110,6 +111,7 @@ pub view Stage() {
         id="stage"
         class.won={session.is_won}
         class.dragging={session.game.is_dragging()}
+        class.pencilling={session.is_pad_open}
         viewBox="0 0 {@layout.width} {@layout.height()}"
         role="group"
         aria-label="The display and its pieces"
@@ -128,6 +130,11 @@ pub view Stage() {
       if session.is_won {
         <div class="over-tray" style.top="{100.0 * @layout.tray_top() / @layout.height()}%">
           <Applause/>
+        </div>
+      }
+      if session.chosen is some(position) {
+        <div class="under-display" style.top="{100.0 * @layout.cabinet_height / @layout.height()}%">
+          <Pad chosen={position}/>
         </div>
       }
     </div>
