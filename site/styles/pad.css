@@ -9,6 +9,15 @@
 
 .pencilling :is(.cell, .piece:not(.placed)) { opacity: 0; }
 
+.chooser { fill: transparent; cursor: pointer; }
+
+.chooser.chosen {
+  fill: #2fd8ff14;
+  stroke: #2fd8ff;
+  stroke-width: 1.5px;
+  vector-effect: non-scaling-stroke;
+}
+
 .pad {
   --gap: clamp(2px, 3cqh, 8px);
   display: grid;
@@ -29,6 +38,7 @@
   font-size: clamp(1rem, 18cqh, 1.35rem);
   font-weight: 700;
   line-height: 1;
+  outline-offset: -1px;
 }
 
 .positions {
@@ -55,7 +65,7 @@
   justify-items: end;
   margin: 0;
   font-size: clamp(0.75rem, 14cqh, 1rem);
-  line-height: 1.05;
+  line-height: clamp(1.05em, 18cqh, 1.35em);
   white-space: nowrap;
 
   /* The longest tally fits in this, so the positions keep still as it changes. */

@@ -79,7 +79,11 @@
   gap: 6px;
 }
 
-.controls { gap: 24px; }
+.controls { gap: 24px; white-space: nowrap; }
+
+/* The pad's buttons stand in for the piece's here, and the others mustn't shift when they do. */
+.controls > div:first-child { min-width: 20em; }
+.controls > div:first-child > button { flex-grow: 1; }
 
 .studio button:not(.primary) {
   min-height: 44px;
@@ -93,8 +97,14 @@
 
 .controls kbd { border-color: #ffffff24; background: none; color: var(--lilac); }
 
-@media (hover: none), (max-width: 860px), (max-height: 520px) {
+@media (hover: none), (max-width: 960px), (max-height: 520px) {
   .controls kbd { display: none; }
+}
+
+@media (max-width: 860px) {
+  .controls { gap: 12px; }
+  .controls > div:first-child { min-width: 17.5em; }
+  .controls button { gap: 4px; padding-inline: 8px; }
 }
 
 @media (max-width: 720px), (max-height: 520px) and (orientation: landscape) {
@@ -110,7 +120,8 @@
     height: 54px;
     padding: 0;
     font-size: 0.7rem;
-    white-space: nowrap;
+    line-height: 1.1;
+    white-space: normal;
   }
 
   .controls svg { width: 20px; height: 20px; }

@@ -1,6 +1,6 @@
 import test_tabs { BoundingBox, BrowserTab, css, open_blank_tab, open_tab, role, wait }
 import ../game/rounds { Round }
-import ../page_helpers { first_round_keys, marked, press_keys }
+import ../page_helpers { first_round_keys, marked, press_keys, stencils, tally }
 
 with test_tabs
 
@@ -176,4 +176,68 @@ test "the answers have a button only while they don't fit, and a finger or the k
   tab.resize(360, 740)
   tab.click("On to round 15")
   expect tab.is_visible("0 of 1 answer found") and not tab.is_visible(css(".answers button"))
+}
+
+// The least that WCAG allows a target, in pixels.
+const fingertip = 24.0
+
+fn pad_faults(tab: BrowserTab) -> List<Text> {
+  var found = List<Text>()
+  if tab.overflows_horizontally(css("html")) { found.push("the page scrolls sideways") }
+  if tab.overflows_horizontally(css(".pad-tally")) { found.push("the tally spills over") }
+  buttons = tab.bounding_boxes(css(".pad button, .controls button"))
+  if buttons.any(box => min(box.width, box.height) < fingertip) { found.push("a button is small") }
+  window = tab.bounding_box(css(".studio"))
+  boxes = buttons + tab.bounding_boxes(css(".top-bar, .frame, .pad-tally span, .remark"))
+  for index, box in boxes {
+    if not is_within(box, window) { found.push("box {index} is off the screen") }
+    if boxes.count(other => other.overlaps(box)) > 1 { found.push("box {index} is covered") }
+  }
+
+  found
+}
+
+// These have the narrowest display, the longest question, the most signs and the longest tally.
+test "at each size a finger can work the pad, which covers nothing and moves nothing" {
+  set_time_limit(480s)
+  tab = open_blank_tab()
+  tab.add_touch_screen()
+  tab.visit("/?round={each(2, 9, 12, 14)}")
+  tab.set_reduced_motion(true)
+  blanks = stencils(tab)
+  for (width, height) in window_sizes {
+    tab.resize(width, height)
+    still = css(".frame, [aria-label='The whole display'] button")
+    before = tab.bounding_boxes(still)
+    tab.tap("Pencil")
+    var found = pad_faults(tab)
+    for label in ["Position 2. Blank", "0", "Position 1. Blank", "9"] { tab.tap(label) }
+    if stencils(tab) != "90" + blanks[2..] { found.push("a tap missed") }
+    found.extend(pad_faults(tab))
+    if tab.bounding_boxes(still) != before { found.push("the display or a button has moved") }
+    for label in ["Blank", "Rub out all", "Done"] { tab.tap(label) }
+    if stencils(tab) != blanks or tally(tab) != [] { found.push("a tap missed") }
+    expect found.map(fault => "{width} by {height}: {fault}") == []
+  }
+}
+
+test "a whole guess is pencilled on a phone by finger, and the display and the tray keep still" {
+  set_time_limit(120s)
+  (width, height) = each((320, 568), (844, 390))
+  tab = open_blank_tab()
+  tab.add_touch_screen()
+  tab.resize(width, height)
+  tab.visit("/?round=14")
+  (display, tray) = (tab.bounding_box(css(".frame")), tab.bounding_boxes(css(".cell, .piece")))
+  for label in "Pencil 6 7 4 9 1 8".words() {
+    tab.tap(label)
+    expect tab.bounding_box(css(".frame")) == display and pad_faults(tab) == []
+  }
+
+  expect tally(tab) == ["28 of 28 bars pencilled", "1 true statement fits"]
+  tab.tap("Done")
+  expect stencils(tab) == "674918" and tab.bounding_box(css(".frame")) == display
+  expect tab.bounding_boxes(css(".cell, .piece")) == tray
+  tab.tap(css(".cell.tint-0"))
+  expect marked(tab) == [1]
 }

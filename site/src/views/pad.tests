@@ -1,7 +1,7 @@
 import test_tabs { css, open_tab, wait }
 import ../page_helpers {
-  Silence, anything, candidates, chosen, clashing, marked, piece, point_on_display, press_keys,
-  remark, stencils, tally,
+  Silence, anything, candidates, chosen, clashing, click_here, marked, piece, point_on_display,
+  press_keys, remark, stencils, tally,
 }
 import ../sound { Speaker }
 
@@ -69,6 +69,24 @@ test "each thing that the pad does has a button" {
   expect stencils(tab) == "_4_"
   tab.click(each("Done", "Pencil"))
   expect tally(tab) == [] and stencils(tab) == "_4_" and tab.is_visible("Turn")
+}
+
+test "a tap on the display chooses a position, and one on a wire selects its piece" {
+  tab = open_tab("/")
+  press_keys(tab, "4 right p")
+  wait(1s)
+  for (x, y, number) in [(4.5, 1.0, 3), (0.5, 3.0, 1), (2.5, 0.5, 2), (-0.8, 1.0, 2)] {
+    point_on_display(tab, x, y)
+    click_here(tab)
+    expect chosen(tab) == number
+    expect tab.bounding_box(css(".chosen"))
+      .overlaps(tab.bounding_boxes(css(".sockets"))[number - 1])
+  }
+
+  tab.press("8")
+  point_on_display(tab, 0.0, 0.5)
+  click_here(tab)
+  expect marked(tab) == [4] and chosen(tab) is none and stencils(tab) == "_8_"
 }
 
 test "opening the pad lets go of the piece, and its keys move none" {

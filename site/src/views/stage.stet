@@ -122,7 +122,13 @@ pub view Stage() {
         on.contextmenu={event.prevent_default()}
       >
         <Haze/>
-        <Scoreboard board={session.board} pencil={@stencilled} layout={@layout}/>
+        <Scoreboard
+          board={session.board}
+          pencil={@stencilled}
+          chosen={session.chosen}
+          layout={@layout}
+          on.choose={session.choose(value)}
+        />
         <Tray/>
         <Pieces key={session.round.number}/>
         if session.is_won { <Sparks layout={@layout}/> }
