@@ -11,6 +11,7 @@ with Speaker = WebAudio {}
 
 // There's no way to a hint but the one that records it.
 claim never uses hints.hint except [session.give_hint]
+claim never uses hints.hint_with except [session.give_hint]
 claim never uses Game.follow except [session.give_hint]
 
 view Page() {

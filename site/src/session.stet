@@ -9,6 +9,7 @@ import ./game/rounds { Round, RoundNumber }
 import ./rules/digits { Digit }
 import ./rules/grid { Position }
 import ./rules/hints
+import ./rules/solver
 import ./sound
 
 live saved = storage.slot("progress", Progress(), on.outside_change: follow_other_tab())
@@ -106,11 +107,15 @@ pub fn play(move: fn(edit Game)) {
 pub fn give_hint() {
   play(game => game.cancel_drag())
   wanted = @record.wanted(@round)
-  hint = hints.hint(@board, wanted) else return
+  hint = hints.hint_with(@pencil, @board, wanted) else return
+  was_on_course =
+    hint.advice is :take_off(_) and not solver.solve(@board, wanted, limit: 1).is_empty()
   this_round = @round
   @saved.change(it => it.note_hint(this_round, hint.toward))
   play(game => game.follow(hint.advice))
-  if not @is_won { @aside = host.on_hint(hint.advice, wanted != @round.answers) }
+  if not @is_won {
+    @aside = host.on_hint(hint.advice, wanted != @round.answers, was_on_course)
+  }
 }
 
 pub fn step(is_forward: Bool) {

@@ -44,7 +44,7 @@ pub type Game {
     if old @is_in_step() { @settled.differs_only_in(old @settled, @selected) }
   }
   // Moving the pieces, or clearing them, leaves the pencil alone.
-  claim every pub method except [write, rub_out_all, find_another, undo, redo] {
+  claim every pub method except [write, rub_out_all, follow, find_another, undo, redo] {
     @pencil == old @pencil
   }
 
@@ -252,19 +252,27 @@ pub fn Game.follow(edit self, advice: Advice) {
       :place(piece, spot) => @selected == piece
         and (@board.spots[piece] == spot or not (old @settled).has_room(piece, spot))
       :take_off(piece) => @selected == piece and @board.spots[piece] is none
+      :rub_out(_) => @has_pieces_as_in(old self)
     }
   }
 
-  @select(none)
+  claim @pencil.digits == match advice {
+    :rub_out(position) => (old @pencil.digits).with_item_at(position, none)
+    else => old @pencil.digits
+  }
+
   match advice {
     :place(piece, spot) => {
+      @select(none)
       @select(piece)
       _ = @board.place(piece, spot)
     }
     :take_off(piece) => {
+      @select(none)
       @select(piece)
       @lift(piece)
     }
+    :rub_out(position) => return @write(position, none)
   }
 
   @settle()

@@ -202,7 +202,7 @@ fn Game.make(edit self, move: Move) {
     :flip => @flip()
     :step(is_forward) => _ = @step(is_forward)
     :put_back => @put_back()
-    :hint => if hints.hint(@settled, true_statements(:two_rising)) is some(hint) {
+    :hint => if hints.hint_with(@pencil, @settled, true_statements(:two_rising)) is some(hint) {
       @follow(hint.advice)
     }
     :write(position, digit) => @write(position, digit)

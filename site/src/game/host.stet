@@ -13,8 +13,10 @@ pub const no_room = warning("It doesn’t fit anywhere this way round. Turn it o
 pub const progress_lost =
   warning("Your saved progress couldn’t be read, so the show starts afresh.")
 
-// `is_after_new` says that answers which have been found were left out of account.
-pub fn on_hint(advice: Advice, is_after_new: Bool) -> Remark {
+// `is_after_new` says that answers which have been found were left out of account. `was_on_course`
+// says that the pieces could have made a wanted answer as they lay, so only the pencil ruled it
+// out.
+pub fn on_hint(advice: Advice, is_after_new: Bool, was_on_course: Bool) -> Remark {
   (an_answer, no_answer) = if is_after_new {
     ("a new answer", "No new answer")
   } else {
@@ -23,7 +25,11 @@ pub fn on_hint(advice: Advice, is_after_new: Bool) -> Remark {
 
   match advice {
     :place(_, _) => Remark { text: "Try that one there. You’re on the way to {an_answer}." }
+    :take_off(_) if was_on_course => Remark {
+      text: "{no_answer} has those digits and pieces, so I’ve taken a piece off.",
+    }
     :take_off(_) => Remark { text: "{no_answer} has the pieces like that, so I’ve taken one off." }
+    :rub_out(_) => Remark { text: "{no_answer} has those digits, so I’ve rubbed one out." }
   }
 }
 

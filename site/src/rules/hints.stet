@@ -1,10 +1,11 @@
 // Suggests one move toward an answer.
 import ./board { Board, fits_on_the_way }
 import ./digits { Digit }
-import ./grid { Spot }
+import ./grid { Position, Spot }
+import ./pencil { Pencil }
 import ./solver { Solution, can_win, solve }
 
-pub type Advice = place(piece: Int, spot: Spot) | take_off(piece: Int)
+pub type Advice = place(piece: Int, spot: Spot) | take_off(piece: Int) | rub_out(position: Position)
 
 // `toward` is the statement that the advice leads to.
 pub data Hint { advice: Advice, toward: List<Digit> }
@@ -42,6 +43,49 @@ spec fn wins_with_any(board: Board, wanted: [List<Digit>]) -> Bool {
   any statement in wanted { board.wins_with(statement) }
 }
 
+// Whether it's wanted, and no wanted statement differs from the pencil in fewer positions.
+spec fn is_closest(statement: List<Digit>, pencil: Pencil, wanted: [List<Digit>]) -> Bool {
+  wanted.has(statement) and every other in wanted {
+    pencil.difference_count(statement) <= pencil.difference_count(other)
+  }
+}
+
+// Leads toward the wanted statements that have every pencilled digit, or if there are none, rubs
+// out a digit.
+pub fn hint_with(pencil: Pencil, board: Board, wanted: [List<Digit>]) -> Hint? {
+  spec is_guess_wanted = any statement in wanted { pencil.is_in(statement) }
+  claim if is_guess_wanted { result == hint(board, wanted.filter(it => pencil.is_in(it))) }
+
+  // A guess that's right is never rubbed out, and no hint leads away from it.
+  claim (result?.advice is some(:rub_out(_))) == (not is_guess_wanted and not wanted.is_empty())
+  claim if is_guess_wanted and result is some(Hint { toward, .. }) {
+    wanted.has(toward) and pencil.is_in(toward)
+  }
+
+  // The digit is the leftmost that differs from any of the closest statements.
+  claim if result is some(Hint { advice: :rub_out(position), toward }) {
+    is_closest(toward, pencil, wanted)
+      and pencil.digits[position] is some(digit)
+      and toward.get(position) != digit
+      and every other in wanted {
+        if is_closest(other, pencil, wanted) {
+          every earlier in 0..position { not pencil.differs_at(earlier, other) }
+        }
+      }
+  }
+
+  guessed = wanted.filter(it => pencil.is_in(it))
+  if not guessed.is_empty() { return hint(board, guessed) }
+  fewest = try wanted.map(it => pencil.difference_count(it)).min()
+  closest = wanted.filter(it => pencil.difference_count(it) == fewest)
+  for position in 0..pencil.digits.size {
+    toward = closest.first_where(it => pencil.differs_at(position, it)) else continue
+    return Hint { advice: :rub_out(position), toward }
+  }
+
+  panic("each wanted statement differs from the pencil somewhere")
+}
+
 // Places a piece if the board can still make one of the wanted statements, and otherwise takes off
 // one that's in the way. Returns none if it already shows one, or if its pieces can't make any.
 pub fn hint(board: Board, wanted: [List<Digit>]) -> Hint? {
@@ -49,6 +93,7 @@ pub fn hint(board: Board, wanted: [List<Digit>]) -> Hint? {
   claim (result is none)
     == (not has_answer(board, wanted) or (is_full and is_on_course(board, wanted)))
   claim if result is some(Hint { toward, .. }) { wanted.has(toward) }
+  claim result?.advice is not some(:rub_out(_))
 
   // A piece that's placed fits, and the rest can then be placed to win with `toward`.
   claim if result is some(Hint { advice: :place(piece, spot), toward }) {

@@ -1,7 +1,7 @@
 import random
 import ./cutter
 import ./grid { all_poses }
-import ./helpers { at, board_of }
+import ./helpers { at, board_of, muddle, pencil_of }
 import ./question { Question }
 import ./spots { open_spots }
 
@@ -54,8 +54,65 @@ test "hints lead to a win from any muddle, and never take back their own advice"
         expect not has_placed
         board.lift(piece)
       }
+      :rub_out(_) => panic("there's no pencil")
     }
   }
 
   expect board.verdict() is :correct(_)
+}
+
+test "a hint rubs out the leftmost digit that differs from any of the closest answers" {
+  board = board_of(:small_sum, "UUrRDD DRU RD DR")
+  wanted: List<List<Digit>> = [[1, 7, 8], [3, 4, 7]]
+  for (pencil, position, answer) in [
+    ("123", 1, 0),
+    ("__3", 2, 0),
+    ("348", 2, 1),
+    // Each answer differs in one position, and it's the later answer that differs on the left.
+    ("14_", 0, 1),
+  ] {
+    expect hint_with(pencil_of(pencil), board, wanted)
+      == Hint { advice: :rub_out(position), toward: wanted[answer] }
+  }
+}
+
+// A position's pencil is blank, any digit, or the digit that one of the answers has there.
+type Mark = blank | guess(Digit) | from_answer(u8)
+
+test "hints lead to a win from any muddle and any pencil, and rub out as few digits as can be" (
+  question: Question,
+  seed: u8,
+  marks: [Mark; 6],
+) {
+  set_time_limit(120s)
+  var board = muddle(question, seed, count: 9), pencil = Pencil.blank(question)
+  wanted = solver.answers(Board(question, board.wires))
+  for position in 0..question.digit_count() {
+    pencil.digits[position] = match marks[position] {
+      :blank => none
+      :guess(digit) => digit
+      :from_answer(choice) => wanted[choice % wanted.size][position]
+    }
+  }
+
+  wrong_counts = wanted.map(answer => {
+    List
+      .filled_by(answer.size, at => (pencil.digits[at] else answer[at]) != answer[at])
+      .count(it => it)
+  })
+
+  var rubbed = 0
+  for _ in 0..question.digit_count() + 2 * board.wires.size {
+    match (hint_with(pencil, board, wanted) else break).advice {
+      :place(piece, spot) => expect board.place(piece, spot)
+      :take_off(piece) => board.lift(piece)
+      :rub_out(position) => {
+        pencil.digits[position] = none
+        rubbed += 1
+      }
+    }
+  }
+
+  expect board.verdict() is :correct(digits) and pencil.is_in(digits)
+  expect rubbed == wrong_counts.min()
 }

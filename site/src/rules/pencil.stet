@@ -23,6 +23,17 @@ pub fn Pencil.differs_at(self, position: Int, statement: [Digit]) -> Bool {
   statement.get(position) != digit
 }
 
+pub fn Pencil.difference_count(self, statement: [Digit]) -> Int {
+  claim result == range_list(0, @digits.size).count(position => @differs_at(position, statement))
+
+  var count = 0
+  for position in 0..@digits.size {
+    if @differs_at(position, statement) { count += 1 }
+  }
+
+  count
+}
+
 // Whether the statement has every pencilled digit in its place.
 pub fn Pencil.is_in(self, statement: [Digit]) -> Bool {
   claim result == every position, pencilled in @digits {

@@ -1,6 +1,6 @@
 import test_tabs { BoundingBox, BrowserTab, css, open_blank_tab, open_tab, role, wait }
 import ../game/rounds { Round }
-import ../page_helpers { first_round_keys, marked, press_keys, stencils, tally }
+import ../page_helpers { first_round_keys, marked, press_keys, remark, stencils, tally }
 
 with test_tabs
 
@@ -240,4 +240,32 @@ test "a whole guess is pencilled on a phone by finger, and the display and the t
   expect tab.bounding_boxes(css(".cell, .piece")) == tray
   tab.tap(css(".cell.tint-0"))
   expect marked(tab) == [1]
+}
+
+test "the host's lines about the pencil move the display at no size" {
+  set_time_limit(120s)
+  (keys, line, is_pad_open) = each(
+    ("p 9 h", "No new answer has those digits, so I’ve rubbed one out.", true),
+    (
+      "p 1 5 escape 1 f right 2 r r right h",
+      "No new answer has those digits and pieces, so I’ve taken a piece off.",
+      false,
+    ),
+  )
+
+  tab = open_tab("/?round=2")
+  press_keys(tab, "h h h c")
+  tab.reload()
+  displays = window_sizes.map(((width, height)) => {
+    tab.resize(width, height)
+    tab.bounding_box(css(".frame"))
+  })
+
+  press_keys(tab, keys)
+  expect remark(tab) == line
+  for index, (width, height) in window_sizes {
+    tab.resize(width, height)
+    expect tab.bounding_box(css(".frame")) == displays[index]
+    if is_pad_open { expect pad_faults(tab) == [] }
+  }
 }
