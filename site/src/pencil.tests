@@ -1,7 +1,9 @@
 // The pencil together with the rest of the game: hints, stars, Undo, saving and other tabs.
+import random
 import test_tabs { css, open_tab }
 import ./page_helpers {
-  Silence, chosen, earned, first_round_keys, marked, press_keys, remark, stencils, tally,
+  Silence, candidates, chosen, clashing, earned, first_round_keys, marked, piece, press_keys,
+  remark, stencils, tally,
 }
 import ./sound { Speaker }
 
@@ -60,4 +62,82 @@ test "the host blames the pencil for a piece that's taken off just when it's to 
   tab = open_tab("/")
   press_keys(tab, "p 3 4 escape {keys} h")
   expect remark(tab) == line and tab.count(css(".placed")) == 0 and stencils(tab) == "34_"
+}
+
+test "a win against the pencil earns \"No hints\", and \"Find another\" rubs the pencil out" {
+  tab = open_tab("/")
+  press_keys(tab, "p 3 4 7 escape 1 right")
+  expect tab.name_of(piece(1))
+    == "Piece 1: up, up, link right, right, down, down. On digit 1 lower right, "
+      + "digit 1 upper right, digit 2 top, digit 2 upper right, digit 2 lower right."
+  expect clashing(tab) == [2] and candidates(tab)[1] == "03789"
+  tab.press("p")
+  expect tally(tab) == ["12 of 12 bars pencilled", "No true statement fits"]
+  press_keys(tab, "escape 4 left 3 left 2 r r left")
+  expect remark(tab) == "1 + 7 = 8 is correct!"
+  expect earned(tab) == ["Won", "No hints"] and stencils(tab) == "___"
+
+  tab.click("Find another")
+  expect tab.count(css(".placed")) == 0 and stencils(tab) == "___"
+  tab.click("Undo")
+  expect remark(tab) == "1 + 7 = 8 is correct!"
+  tab.click("Clear")
+  expect tab.count(css(".placed")) == 0 and stencils(tab) == "347"
+}
+
+test "the pencil is undone in order with the pieces, kept with its round and shared between tabs" {
+  tab = open_tab("/")
+  press_keys(tab, "p 3 escape 1 right p right 4")
+  for (key, pencil, placed) in [
+    ("ctrl+z", "3__", 1),
+    ("ctrl+z", "3__", 0),
+    ("ctrl+z", "___", 0),
+    ("ctrl+shift+z", "3__", 0),
+    ("ctrl+shift+z", "3__", 1),
+    ("ctrl+shift+z", "34_", 1),
+  ] {
+    tab.press(key)
+    expect stencils(tab) == pencil and tab.count(css("#piece-1.placed")) == placed
+  }
+
+  tab.reload()
+  expect stencils(tab) == "34_" and tab.count(css("#piece-1.placed")) == 1
+  expect stencils(open_tab("/?round=2")) == "__"
+
+  other = open_tab("/?round=1")
+  expect stencils(other) == "34_" and other.count(css("#piece-1.placed")) == 1
+  other.click("Pencil")
+  other.click("Rub out all")
+  expect stencils(tab) == "___" and tab.count(css("#piece-1.placed")) == 1
+}
+
+test "another tab's move clears Undo, and closes the pad only by winning" {
+  (tab, other) = (open_tab("/?round=2"), open_tab("/?round=2"))
+  press_keys(tab, "p 1")
+  press_keys(other, "p right 3")
+  expect stencils(tab) == "13" and tab.is_disabled("Undo")
+  press_keys(other, "h h")
+  expect chosen(tab) == 2 and tally(tab) == ["7 of 7 bars pencilled", "1 true statement fits"]
+  press_keys(other, "h")
+  expect remark(tab) == "1 < 3 is correct!" and chosen(tab) is none
+}
+
+const mixed_keys: List<Text> = [
+  "p", "p", "1", "2", "5", "left", "right", "backspace", "escape", "h", "h h h", "c", "ctrl+z",
+  "ctrl+shift+z",
+]
+
+// The session's own claims are checked after each key too.
+test "whatever two tabs do, they show the same pencil, and hints alone then win" {
+  set_time_limit(240s)
+  (one, other) = (open_tab("/?round=2"), open_tab("/?round=2"))
+  var rng = random.new(each(1, 2)), pencilled = 0
+  for _ in 0..80 {
+    press_keys(if rng.below(4) == 0 { other } else { one }, mixed_keys[rng.below(mixed_keys.size)])
+    expect stencils(one) == stencils(other) and candidates(one) == candidates(other)
+    if stencils(one) != "__" { pencilled += 1 }
+  }
+
+  press_keys(one, " h".repeat(8))
+  expect one.count(css(".won")) == 1 and pencilled > 0
 }

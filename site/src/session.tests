@@ -167,9 +167,19 @@ const readable = `{"latest_round":1,"records":[[2,{"spots":[`
 
 type Cut = Int where 0 <= it < readable.size
 type Saved = nothing | intact | cut_short(Cut) | bad_row | bad_round | wrong_shape
-type Idle = select | next_piece | let_go | unavailable_keys | leave_tab | read_help | play_elsewhere
+
+type Idle =
+  | select
+  | next_piece
+  | let_go
+  | unavailable_keys
+  | leave_tab
+  | read_help
+  | play_elsewhere
+  | open_pad
+
 type Idling = List<Idle> where it.size <= 6
-type Deed = turn | flip | step | step_without_room | hint | change_round
+type Deed = turn | flip | step | step_without_room | pencil | hint | change_round
 
 test "the warning is given just for unreadable progress, until a move, hint or change of round" (
   kept: Saved,
@@ -205,6 +215,7 @@ test "the warning is given just for unreadable progress, until a move, hint or c
         tab.click("How to play")
         tab.click("Close")
       }
+      :open_pad => press_keys(tab, "p right backspace p")
       :play_elsewhere => press_keys(open_tab("/?round=3"), "c h")
     }
 
@@ -216,6 +227,7 @@ test "the warning is given just for unreadable progress, until a move, hint or c
     :flip => press_keys(tab, "1 f")
     :step => press_keys(tab, "1 right")
     :step_without_room => press_keys(tab, "3 right")
+    :pencil => press_keys(tab, "p 1 p")
     :hint => tab.click("Hint")
     :change_round => {
       tab.click(css(".round-button"))
