@@ -55,7 +55,7 @@ dialog.panel::backdrop { background: #07031299; }
 .help { font-size: 0.95rem; line-height: 1.5; }
 .help p, .help ul { margin: 0; }
 .help ul { padding-left: 1.2em; }
-.help ul + p { margin-top: 8px; }
+.help ul + p, .help p + ul { margin-top: 8px; }
 
 .with-figure {
   display: flex;

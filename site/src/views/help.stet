@@ -35,17 +35,43 @@ pub view Help(on.close) {
         "A right-click flips it. On a keyboard, select it with Tab or the keys 1 to 9."
       </p>
       <shortcuts.Sheet commands={all_shortcuts.filter(it => not it.id.is_for_pad())}/>
+      <Pencilling/>
       <h3>"Three stars a round"</h3>
       <ul>
         for star in Star.all { <li><strong>"{star.label}."</strong> " {star.meaning}"</li> }
       </ul>
       <p>
         "“No hints” goes by when a hint was taken, however little it helped, even if it only took a "
-        "piece off. After a hint before the round’s first win, no answer earns that star, and Undo, "
-        "Clear or a reload won’t change that. Hints after the first win cost nothing."
+        "piece off or rubbed a digit out. After a hint before the round’s first win, no answer earns "
+        "that star, and Undo, Clear or a reload won’t change that. Hints after the first win cost "
+        "nothing."
       </p>
     </div>
   </Panel>
+}
+
+view Pencilling() {
+  <h3>"Pencilling in a guess"</h3>
+  <p>
+    "Pencil opens a pad. Choose a position, and tap or type a digit for it. The digit shows as a "
+    "stencil, which is crossed out if it doesn’t fit the placed bars. It’s only a note, and never "
+    "changes where a piece fits or what wins. Undo takes it back, Clear leaves it, and “Find "
+    "another” rubs it out."
+  </p>
+  <ul>
+    <li>
+      <strong>"The tally"</strong>
+      " counts the true statements that have your digits, fit the placed bars and have as many bars "
+      "as all of the pieces. The pieces may not be able to make them. Neither pencilling nor the "
+      "tally is a hint."
+    </li>
+    <li>
+      <strong>"Hints follow the pencil,"</strong>
+      " toward an answer that has your digits and that you haven’t found, or any once you’ve found "
+      "them all. If there’s none, Hint rubs out one digit, and that counts as a hint."
+    </li>
+  </ul>
+  <shortcuts.Sheet class="pad-keys" commands={all_shortcuts.filter(it => it.id.is_for_pad())}/>
 }
 
 view SpanningPiece() {
