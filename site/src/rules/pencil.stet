@@ -2,7 +2,7 @@
 import ./bar_sets { spelling_size }
 import ./board { Board }
 import ./digits { Bar, Digit, is_in_form }
-import ./grid { Position }
+import ./grid { Position, max_digits }
 import ./question { Question, reads_true }
 import ./statements { true_statements }
 
@@ -19,6 +19,9 @@ pub fn Pencil.is_blank(self) -> Bool { @digits.all(digit => digit is none) }
 
 // Whether the pencil has one digit there and the statement another. A blank never differs.
 pub fn Pencil.differs_at(self, position: Int, statement: [Digit]) -> Bool {
+  // The claims about hints are in terms of this function, so they'd share a slip in it.
+  claim result == (@digits[position] is some(digit) and statement.get(position) != digit)
+
   digit = @digits[position] else return false
   statement.get(position) != digit
 }
@@ -78,13 +81,33 @@ pub fn Pencil.fitting(self, board: Board) -> Set<List<Digit>> {
     }
   }
 
+  proof wins_fit(board)
+
   bar_count = board.bar_count()
   Set.of(true_statements(board.question).filter(statement => {
     spelling_size(statement) == bar_count and @is_in(statement) and is_offered(board, statement)
   }))
 }
 
+// A win lights every bar of every piece, and has the placed bars in its digits.
+proof fn wins_fit(board: Board) {
+  claim every finished: Board {
+    every statement: List<Digit> {
+      if finished.builds_on(board) and finished.makes(statement) {
+        spelling_size(statement) == board.wires.sum(wire => wire.bars.size)
+          and every position, digit in statement { board.could_become(position, digit) }
+      }
+    }
+  } by {
+    bar_sets.spells_by_bits(finished, statement)
+    bar_sets.all_placed_by_count(finished)
+  }
+}
+
 fn is_offered(board: Board, statement: [Digit]) -> Bool {
+  require statement.size <= max_digits
+  claim result == every position, digit in statement { board.could_become(position, digit) }
+
   for position, digit in statement {
     if not board.could_become(position, digit) { return false }
   }
