@@ -24,13 +24,13 @@ It's written in Stet, whose pages are experimental, and it has been tried only i
 
 The selected piece is always marked, and it's the only one that these keys move. On a winning display its mark is a blue band, and the wires stay gold. On any piece, Enter and Space do what → does. If none is selected, they select the one that has the focus, and move nothing. On a button or a link, they're the browser's own.
 
-A piece that doesn't fit lies loose where it was dropped, and counts for nothing until it's turned or moved so that it does. It goes back to the tray if another is selected. Hint places one piece, or takes off one that's in the way, and leads toward an answer that you haven't found.
+A piece that doesn't fit lies loose where it was dropped, and counts for nothing until it's turned or moved so that it does. It goes back to the tray if another is selected. Hint places one piece, takes off one that's in the way, or rubs out a pencilled digit, and leads toward an answer that you haven't found.
 
 The answers that you've found are listed under the question. When they don't fit there, their count becomes a button that opens the list, so the display never moves to make room. The face-down "?" of each other answer is shown only while they all fit too.
 
 A round has three stars: "Won", "No hints" and "Every answer". A star that you've earned is never taken away.
 
-- A round earns "No hints" exactly when it's first won before any hint has been taken in it. That goes by when the hint was taken, however little it helped, so one that takes a piece off counts like one that places a piece.
+- A round earns "No hints" exactly when it's first won before any hint has been taken in it. That goes by when the hint was taken, however little it helped, so one that takes a piece off or rubs a digit out counts like one that places a piece.
 - Once a hint has come before the first win, no later answer earns that star. Undo, Clear, a reload and a visit to another round don't wipe the hint out.
 - Hints after the first win cost nothing, and a hint never affects another round.
 - Progress that an earlier version of the page saved keeps all of its answers and stars. A saved round that has had a hint, and lacks "No hints", can't earn it.
@@ -111,15 +111,23 @@ Each of these holds in any call that returns. None says that the page never pani
 **Answers and hints,** on a board of any size. The claims are in solver.stet and hints.stet there, and in game/rounds.stet.
 
 - A round lists a statement as an answer exactly when some way of placing its pieces wins with it.
+- A hint rubs out a digit exactly when some answer is wanted and none that's wanted has every pencilled digit. The digit is the leftmost that differs from any of the wanted answers that differ in the fewest positions. Otherwise the next three lines hold, with only the answers that have every pencilled digit counted as wanted.
 - A hint is given exactly when the pieces can make one of the answers that are wanted, and the board isn't already showing one.
 - A piece that a hint places was off the display, fits there, and leaves a way to win with a wanted answer that moves no placed piece.
 - A hint takes a piece off only when no wanted answer can be reached without moving one. The piece is one that has to move in a win that moves as few placed pieces as any.
 
+**The pencil,** on any board. The claims are in pencil.stet there.
+
+- The statements that the tally counts are exactly those that fit, by the three conditions above, and each is counted once.
+- If adding pieces could win with the pencilled digits, that statement is counted, so the count isn't zero.
+- A pencilled digit clashes exactly when a lit bar in its position isn't in its form.
+
 **Moves,** from any state that play can reach. The claims are in site/src/game/game.stet.
 
-- No move but Clear, Undo and Redo changes where any piece lies on the display other than the selected one, or changes the question or a piece's shape. Clear takes every piece off, and keeps the question and the shapes.
+- No move but Clear, "Find another", Undo and Redo changes where any piece lies on the display other than the selected one, or changes the question or a piece's shape. Clear and "Find another" take every piece off, and keep the question and the shapes.
 - The board that's shown is the one that the latest move left, apart from a piece that's being dragged.
 - Turn and Flip turn and flip the selected piece, and Put back returns it to the tray. A dragged piece that has a spot to land on lands there, the same way round. Stepping places a piece unless it fits nowhere that way round. Following a hint places its piece if that fits, or takes it off.
+- Pencilling, blanking and a hint that rubs out a digit change just that position, and "Rub out all" leaves none filled. None of them moves, turns or selects a piece. "Find another" rubs the pencil out too, and no other move but Undo and Redo changes it.
 
 **Progress,** from any saved record that can be read. The claims are in site/src/game/progress.stet.
 
@@ -129,6 +137,7 @@ Each of these holds in any call that returns. None says that the page never pani
 - A round gains "Every answer" exactly when a win is recorded and each of its answers is then in the record. So it's never gained while the pieces can make a statement that isn't there.
 - The answers that are wanted for a hint are exactly those that haven't been found, or all of them once each has been.
 - A round's own board, once recorded, comes back with every piece where it was.
+- Recording the pencil changes nothing else in any record, so it's never a hint, and recording a board or a hint leaves it alone. A pencil with an entry for each position comes back as it was, and a record that has none gives a blank one.
 
 The compiler also checks that the page gets and follows hints only in `give_hint`, which is where they're recorded.
 
@@ -137,25 +146,29 @@ The compiler also checks that the page gets and follows hints only in `give_hint
 - The definitions that the proofs start from: the table of forms, where a digit's bars are, which way each heading points, and how a round's pieces are read from their letters.
 - That each of the 9,999 rounds can be won, lists no answer twice, and has the same pieces and answers that it has always had. The test deals them all.
 - How a statement is written, which is also how an answer is saved. The test that no two are written alike tries every true statement.
-- That following hints from any position ends in a win.
-- Which board Undo and Redo bring back, whether a dropped piece jumps to a spot and to which, and the order of the spots that a piece steps through.
-- That the page records each hint and each win, for the round in play, and that the record lasts through a reload and is shared between tabs. After every event in a page test, the board has to be the one that's saved for that round, and a win that's lit has to be in the record.
+- That following hints from any position, with any pencil, ends in a win.
+- The two counts of bars that the pad shows, and the wording of the tally.
+- Which board and pencil Undo and Redo bring back, whether a dropped piece jumps to a spot and to which, and the order of the spots that a piece steps through.
+- That the page records each hint and each win, for the round in play, and that the record lasts through a reload and is shared between tabs. After every event in a page test, the board and the pencil have to be those that are saved for that round, and a win that's lit has to be in the record.
+- When the pad opens and closes, and which position it fills. After every event in a page test, an open pad has to mean no selected piece and no win.
 - That the host warns of progress that can't be read, and for how long.
 - That the selected piece is the one that's marked, and that each key makes its move without selecting another first. The tests see that a mark shows, but not its color.
-- Everything on the screen: that wires are drawn on the bars that they count for, the signs and small digits, dragging, touch, keys, the stars that are shown, saving and the layout at seventeen window sizes, at each of which every found answer has to be readable and the display has to keep still. The tests check which notes are played, but not how they sound.
+- Everything on the screen: that wires are drawn on the bars that they count for, the signs, small digits and stencils, dragging, touch, keys, the stars that are shown, saving and the layout at seventeen window sizes, at each of which every found answer has to be readable and the display has to keep still. At each of them the pad is worked by touch too, and its buttons have to be at least 24 pixels each way. The tests check which notes are played, but not how they sound.
 
 ## The code
 
 | In site/src | What it has |
 |-|-|
-| rules/ | The grid, wires, digits, questions and board, and the search, hints and puzzle cutter that are built on them. rules/proofs has the lemmas about the search |
+| rules/ | The grid, wires, digits, questions, board and pencil, and the search, hints and puzzle cutter that are built on them. rules/proofs has the lemmas about the search |
 | game/ | A round in play, the list of rounds, what's saved, and what the host says. Like rules/, it has no vars or views |
 | session.stet, sound.stet | The page's state, and its speaker |
-| views/ | The stage, the buttons and the dialogs. Their styles are in site/styles |
+| views/ | The stage, the pad, the buttons and the dialogs. Their styles are in site/styles |
 
 It uses Stet's look, icons, dialog, popover, shortcuts, extra/undo and extra/gestures. These parts were left:
 
 - extra/sortable puts rows in order, and a piece here goes to a place on a drawing. Its `dragging` helper is made for lists that scroll, and the stage doesn't.
+- The pad isn't a dialog or a sheet, since those are modal and Hint, Undo and the pieces have to stay in reach. Nor is it a popover, which is placed by its button and could cover the display.
+- widgets/list_keys handles a control's own keys, but the pad's arrows have to work wherever the focus is, so they're shortcuts like the others.
 - Toasts would cover the tray or the buttons, so the host's one line carries every message.
 - Tooltips have nothing to add, since each move's button shows its name, and the help lists the keys.
 
