@@ -49,7 +49,7 @@ Pencil opens a pad in the tray's place, on the first position, and lets go of th
 
 Blank, "Rub out all" and Done stand in for Turn, Flip and Put back while the pad is open. Hint, Undo, Redo and Clear still work. Selecting a piece closes the pad, even when a hint does it, and so does a win or a change of round. Another tab's move closes it only by winning.
 
-**On the display,** a pencilled digit is a hatched stencil. Any digit may be pencilled. One that doesn't fit the placed bars stays, and is crossed out as clashing. A screen reader is told both. On a winning display the stencils are hidden, and Pencil is unavailable.
+**On the display,** a pencilled digit is a hatched stencil. Any digit may be pencilled. One that doesn't fit the placed bars stays, and is crossed out as clashing. A screen reader is told both. On a winning display the stencils are hidden, Pencil is unavailable, and no hint rubs a digit out.
 
 **The tally** gives the bars in the pencilled digits and in all of the round's pieces, as in "9 of 12 bars pencilled", and says how many true statements fit. It never lists them. A statement fits exactly when it:
 
@@ -168,7 +168,7 @@ It uses Stet's look, icons, dialog, popover, shortcuts, extra/undo and extra/ges
 
 - extra/sortable puts rows in order, and a piece here goes to a place on a drawing. Its `dragging` helper is made for lists that scroll, and the stage doesn't.
 - The pad isn't a dialog or a sheet, since those are modal and Hint, Undo and the pieces have to stay in reach. Nor is it a popover, which is placed by its button and could cover the display.
-- widgets/list_keys handles a control's own keys, but the pad's arrows have to work wherever the focus is, so they're shortcuts like the others.
+- widgets/tabs and widgets/list_keys handle the arrows within a control. The pad's have to work wherever the focus is, so they're shortcuts like the others.
 - Toasts would cover the tray or the buttons, so the host's one line carries every message.
 - Tooltips have nothing to add, since each move's button shows its name, and the help lists the keys.
 

@@ -1,9 +1,9 @@
 // The pencil together with the rest of the game: hints, stars, Undo, saving and other tabs.
 import random
-import test_tabs { css, open_tab }
+import test_tabs { css, open_tab, wait }
 import ./page_helpers {
-  Silence, candidates, chosen, clashing, earned, first_round_keys, marked, piece, press_keys,
-  remark, stencils, tally,
+  Silence, candidates, chosen, clashing, earned, first_round_keys, marked, piece, point_on_display,
+  press_keys, remark, stencils, tally,
 }
 import ./sound { Speaker }
 
@@ -51,6 +51,20 @@ test "a hint that rubs out a digit leaves a loose piece where it lies" {
   tab = open_tab("/?round=5")
   press_keys(tab, "p 2 escape 5 r right r h")
   expect stencils(tab) == "___" and marked(tab) == [5] and tab.count(css(".loose")) == 1
+}
+
+test "a hint that gives up a drag, and so puts a win back, rubs out no hidden digit" {
+  tab = open_tab("/?round=2")
+  press_keys(tab, "p 1 2 h h h")
+  wait(1s)
+  point_on_display(tab, 1.0, 1.5)
+  tab.pointer_down()
+  point_on_display(tab, 0.0, 1.0)
+  tab.press("h")
+  tab.pointer_up()
+  expect remark(tab) == "1 < 2 is correct!"
+  tab.press("c")
+  expect stencils(tab) == "12"
 }
 
 test "the host blames the pencil for a piece that's taken off just when it's to blame" {

@@ -108,6 +108,9 @@ pub fn give_hint() {
   play(game => game.cancel_drag())
   wanted = @record.wanted(@round)
   hint = hints.hint_with(@pencil, @board, wanted) else return
+
+  // Giving up a drag can put a win back, and a digit mustn't go while its stencil is hidden.
+  if @is_won and hint.advice is :rub_out(_) { return }
   was_on_course =
     hint.advice is :take_off(_) and not solver.solve(@board, wanted, limit: 1).is_empty()
   this_round = @round

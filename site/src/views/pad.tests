@@ -69,6 +69,7 @@ test "each thing that the pad does has a button" {
   expect stencils(tab) == "_4_"
   tab.click(each("Done", "Pencil"))
   expect tally(tab) == [] and stencils(tab) == "_4_" and tab.is_visible("Turn")
+  expect tab.is_focused("Pencil")
 }
 
 test "a tap on the display chooses a position, and one on a wire selects its piece" {
