@@ -31,7 +31,7 @@ The answers that you've found are listed under the question. When they don't fit
 A round has three stars: "Won", "No hints" and "Every answer". A star that you've earned is never taken away.
 
 - A round earns "No hints" exactly when it's first won before any hint has been taken in it. That goes by when the hint was taken, however little it helped, so one that takes a piece off or rubs a digit out counts like one that places a piece.
-- Once a hint has come before the first win, no later answer earns that star. Undo, Clear, a reload and a visit to another round don't wipe the hint out.
+- Once a hint has come before the first win, no later answer earns that star. Undo, Clear, starting over, a reload and a visit to another round don't wipe the hint out.
 - Hints after the first win cost nothing, and a hint never affects another round.
 - Progress that an earlier version of the page saved keeps all of its answers and stars. A saved round that has had a hint, and lacks "No hints", can't earn it.
 
@@ -47,7 +47,7 @@ Pencil opens a pad in the tray's place, on the first position, and lets go of th
 | Blank every one | Press "Rub out all" | |
 | Close the pad | Press Done or Pencil | Escape or P |
 
-Blank, "Rub out all" and Done stand in for Turn, Flip and Put back while the pad is open. Hint, Undo, Redo and Clear still work. Selecting a piece closes the pad, even when a hint does it, and so does a win or a change of round. Another tab's move closes it only by winning.
+Blank, "Rub out all" and Done stand in for Turn, Flip and Put back while the pad is open. Hint, Undo, Redo and Clear still work. Selecting a piece closes the pad, even when a hint does it, and so does a win, a change of round or starting over in any tab. Another tab's move closes it only by winning.
 
 **On the display,** a pencilled digit is a hatched stencil. Any digit may be pencilled. One that doesn't fit the placed bars stays, and is crossed out as clashing. A screen reader is told both. On a winning display the stencils are hidden, Pencil is unavailable, and no hint rubs a digit out.
 
@@ -65,6 +65,23 @@ It makes no difference whether the pieces can make it, or whether you've found i
 - Otherwise it moves no piece, not even a loose one, and rubs out one digit. Of the wanted answers that differ from the pencil in the fewest positions, it takes the leftmost digit that differs from at least one. A blank never differs. This is a hint like any other, for the stars.
 
 **Each change to the pencil is a move,** and one step of Undo and Redo. It makes no sound, and it's saved with its round. Opening the pad, choosing a position and writing a digit over itself aren't moves. Clear leaves the pencil alone, and "Find another" rubs it out in the same step. Progress that an earlier version saved opens with nothing pencilled.
+
+## Starting a round over
+
+"Start over" is in the "Pick a round" dialog, and is for the round in play, encores too. It's unavailable while that round has no piece placed, nothing pencilled and no answer face up. A piece that's only turned, or lies loose, isn't placed. It asks once, as in "Start round 14 over?". Cancel and Escape go back to the dialog, and change nothing. On yes, the dialog closes, and:
+
+- Every piece is in the tray, lying as it was dealt, with none selected.
+- Nothing is pencilled, and the pad is closed.
+- Every answer is face down.
+- There's nothing to undo or redo.
+
+It makes no sound, and it lasts through a reload. Another tab on that round starts over too, in all four ways, even if its display was already empty.
+
+**An answer then counts as found only once you've made it again.** The list, the count, "Find another", the host and Hint all go by that, and the list is in the new order of finding. "Every answer" needs all of the answers face up at once.
+
+**No star is taken away, and no other round changes.** The show's total stays, and so do the encores that the dialog lists. "No hints" still goes by the round's very first win, so starting over gives no second chance at it, and a hint can't cost it once it's earned.
+
+Progress that an earlier version saved has all of its answers face up until you start their round over.
 
 ## The rules
 
