@@ -36,7 +36,7 @@ tested claim @board.question == @round.empty_board.question
 tested claim @game.settled == @progress.board(@round) and @pencil == @progress.pencil(@round)
 
 // A win that lights up has been recorded.
-tested claim if @board.verdict() is :correct(digits) { @record.found.has(@round.write(digits)) }
+tested claim if @board.verdict() is :correct(digits) { @record.face_up().has(@round.write(digits)) }
 
 // The position that the pad will fill next, or none while the pad is closed.
 pub var chosen: Position? = none

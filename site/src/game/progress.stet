@@ -12,15 +12,24 @@ pub table Star | label: Str     | meaning: Str {
   complete     | "Every answer" | "Find all that the pieces can make."
 }
 
-// `found` has the answers as they're written, in the order that they were found. `hinted` has those
-// that can't earn "No hints". A hint before the first win puts one there, and every answer that's
-// found after such a hint joins it, since nobody can tell which of them it helped with.
+// `found` has every answer that was ever made, as it's written, in the order that they were found.
+// `hinted` has those that can't earn "No hints". A hint before the first win puts one there, and
+// every answer that's found after such a hint joins it, since nobody can tell which of them it
+// helped with. The stars rest on those two, so starting over leaves them alone, and `found_again`
+// has the answers that have been made since.
 pub data Record is Json {
   spots: List<Spot?> = [],
   pencil: List<Digit?> = [],
   found: List<Text> = [],
   hinted: List<Text> = [],
   has_found_all: Bool = false,
+  start_over_count: Size = 0,
+  found_again: List<Text> = [],
+}
+
+// The answers that count as found, in order. They're the only ones that the player may be shown.
+pub fn Record.face_up(self) -> read List<Text> {
+  if @start_over_count == 0 { @found } else { @found_again }
 }
 
 pub fn Record.has(self, star: Star) -> Bool {
@@ -37,15 +46,15 @@ fn Record.was_hinted_first(self) -> Bool { not @hinted.is_empty() and not @has(:
 pub fn Record.star_count(self) -> Int { Star.all.count(star => @has(star)) }
 
 spec fn Record.has_each_answer(self, round: Round) -> Bool {
-  every answer in round.answers { @found.has(round.write(answer)) }
+  every answer in round.answers { @face_up().has(round.write(answer)) }
 }
 
 pub fn Record.unfound(self, round: Round) -> List<List<Digit>> {
   claim every answer: List<Digit> {
-    result.has(answer) == (round.answers.has(answer) and not @found.has(round.write(answer)))
+    result.has(answer) == (round.answers.has(answer) and not @face_up().has(round.write(answer)))
   }
 
-  round.answers.filter(answer => not @found.has(round.write(answer)))
+  round.answers.filter(answer => not @face_up().has(round.write(answer)))
 }
 
 // Hints lead to a new answer, for as long as there is one.
@@ -56,7 +65,7 @@ pub fn Record.wanted(self, round: Round) -> List<List<Digit>> {
   claim every answer: List<Digit> {
     result.has(answer)
       == (round.answers.has(answer)
-        and (@has_each_answer(round) or not @found.has(round.write(answer))))
+        and (@has_each_answer(round) or not @face_up().has(round.write(answer))))
   }
 
   unfound = @unfound(round)
@@ -64,7 +73,7 @@ pub fn Record.wanted(self, round: Round) -> List<List<Digit>> {
 }
 
 pub type Progress { pub latest_round: RoundNumber = 1, records: Map<RoundNumber, Record> = Map() }
-  // No star or answer is ever taken away.
+  // No star is ever taken away, nor an answer that one rests on.
   claim every method {
     every number, was in old @records {
       @records.get(number) is some(now)
@@ -79,6 +88,14 @@ pub type Progress { pub latest_round: RoundNumber = 1, records: Map<RoundNumber,
     every number, was in old @records {
       if was.was_hinted_first() {
         @records.get(number) is some(now) and now.was_hinted_first() and not now.has(:unaided)
+      }
+    }
+  }
+  // Nothing but a board that's recorded turns an answer face up.
+  claim every method except [note] {
+    every number, now in @records {
+      every answer in now.face_up() {
+        (old @records).get(number) is some(was) and was.face_up().has(answer)
       }
     }
   }
@@ -103,7 +120,7 @@ pub fn Progress.note(edit self, round: Round, board: Board) {
   claim if @record(round.number).has(:complete) and not was.has(:complete) {
     every other: Board {
       if other.is_same_puzzle(round.empty_board) and other.verdict() is :correct(digits) {
-        @record(round.number).found.has(round.write(digits))
+        @record(round.number).face_up().has(round.write(digits))
       }
     }
   }
@@ -116,6 +133,16 @@ pub fn Progress.note(edit self, round: Round, board: Board) {
       was.found
     }
 
+  // In the same way it's the only one that's turned face up, and it goes last in the list.
+  claim @record(round.number).face_up()
+    == if board.verdict() is :correct(digits)
+        and not was.face_up().has(board.question.write(digits)) {
+          was.face_up() + [board.question.write(digits)]
+        } else {
+          was.face_up()
+        }
+
+  claim @record(round.number).start_over_count == was.start_over_count
   claim @record(round.number).spots == board.spots and @record(round.number).pencil == was.pencil
   claim @record(round.number).was_hinted_first() == was.was_hinted_first()
   claim every other: RoundNumber {
@@ -128,6 +155,7 @@ pub fn Progress.note(edit self, round: Round, board: Board) {
   answer = board.question.write(digits)
   if record.was_hinted_first() and not record.hinted.has(answer) { record.hinted.push(answer) }
   if not record.found.has(answer) { record.found.push(answer) }
+  if not record.face_up().has(answer) { record.found_again.push(answer) }
   if record.unfound(round).is_empty() { record.has_found_all = true }
 }
 
@@ -147,6 +175,8 @@ pub fn Progress.note_hint(edit self, round: Round, toward: [Digit]) {
   claim every star: Star { @record(round.number).has(star) == was.has(star) }
   claim @record(round.number).found == was.found and @record(round.number).spots == was.spots
   claim @record(round.number).pencil == was.pencil
+  claim @record(round.number).face_up() == was.face_up()
+  claim @record(round.number).start_over_count == was.start_over_count
   claim every other: RoundNumber {
     other == round.number or @record(other) == old @record(other)
   }
@@ -154,6 +184,30 @@ pub fn Progress.note_hint(edit self, round: Round, toward: [Digit]) {
   edit record = @records.get_or_insert(round.number, Record {})
   answer = round.write(toward)
   if not record.has(:won) and not record.hinted.has(answer) { record.hinted.push(answer) }
+}
+
+// Empties the display, rubs out the pencil and turns every answer face down.
+pub fn Progress.start_over(edit self, round: Round) {
+  spec was = old @record(round.number)
+  claim @record(round.number).face_up().is_empty()
+  claim @board(round) == round.empty_board and @pencil(round).is_blank()
+
+  // It takes no star away, and gives no second chance at "No hints".
+  claim every star: Star { @record(round.number).has(star) == was.has(star) }
+  claim @record(round.number).was_hinted_first() == was.was_hinted_first()
+  claim every other: RoundNumber {
+    other == round.number or @record(other) == old @record(other)
+  }
+
+  // The dialog lists the encores that have a record, so none may come or go.
+  claim @records.keys() == old @records.keys()
+
+  if edit @records.get(round.number) is some(record) {
+    record.spots = []
+    record.pencil = []
+    record.found_again = []
+    record.start_over_count += 1
+  }
 }
 
 pub fn Progress.show_star_count(self) -> Int {

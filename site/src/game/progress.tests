@@ -65,7 +65,13 @@ test "a hint toward an answer that's already been found costs no star" {
 // The first two rounds have two answers and three, so a hint can lead toward one that isn't made.
 type EarlyRound = Int where 1 <= it <= 2
 type Choice = Int where 0 <= it <= 2
-type Step = hint(EarlyRound, Choice) | win(EarlyRound, Choice) | clear(EarlyRound) | reload
+
+type Step =
+  | hint(EarlyRound, Choice)
+  | win(EarlyRound, Choice)
+  | clear(EarlyRound)
+  | start_over(EarlyRound)
+  | reload
 
 test "a round has \"No hints\" exactly when a win came before any hint" (steps: List<Step>) {
   rounds = [Round(1), Round(2)]
@@ -84,6 +90,7 @@ test "a round has \"No hints\" exactly when a win came before any hint" (steps: 
         if not is_win_first.has(number) { is_win_first[number] = true }
       }
       :clear(number) => progress.note(rounds[number - 1], rounds[number - 1].empty_board)
+      :start_over(number) => progress.start_over(rounds[number - 1])
       :reload => progress = json.decode_saved<Progress>(json.encode(progress))
     }
 
@@ -102,27 +109,36 @@ test "\"Every answer\" is kept, though a round has answers that it didn't have w
 }
 
 // The last answer has to be the one that earns it, whatever their order and however they repeat.
-test "a round has \"Every answer\" exactly when each has been on the board" (steps: List<Step>) {
+test "a round has \"Every answer\" exactly when all have been face up at once" (steps: List<Step>) {
   rounds = [Round(1), Round(2)]
   wins = rounds.map(round => solver.solve(round.empty_board, round.answers))
   written: List<List<Text>> = [["1 + 7 = 8", "3 + 4 = 7"], ["1 < 2", "1 < 3", "1 < 5"]]
   var progress = Progress(), found: List<List<Text>> = [[], []]
+  var face_up: List<List<Text>> = [[], []], is_complete = [false, false]
   for step in steps {
     match step {
       :hint(number, _) => progress.note_hint(rounds[number - 1], rounds[number - 1].answers[0])
       :win(number, choice) => {
         (index, which) = (number - 1, choice % written[number - 1].size)
         progress.note(rounds[index], wins[index][which].board)
-        if not found[index].has(written[index][which]) { found[index].push(written[index][which]) }
+        answer = written[index][which]
+        if not found[index].has(answer) { found[index].push(answer) }
+        if not face_up[index].has(answer) { face_up[index].push(answer) }
+        if face_up[index].size == written[index].size { is_complete[index] = true }
       }
       :clear(number) => progress.note(rounds[number - 1], rounds[number - 1].empty_board)
+      :start_over(number) => {
+        progress.start_over(rounds[number - 1])
+        face_up[number - 1] = []
+      }
       :reload => progress = json.decode_saved<Progress>(json.encode(progress))
     }
 
     for index in 0..2 {
       record = progress.record(index + 1)
-      expect record.found == found[index]
-      expect record.has(:complete) == (found[index].size == written[index].size)
+      expect record.found == found[index] and record.face_up() == face_up[index]
+      expect record.has(:won) == not found[index].is_empty()
+      expect record.has(:complete) == is_complete[index]
     }
   }
 }
@@ -133,4 +149,27 @@ test "the show's tally leaves out the encores, and there's always a fresh one un
   expect progress.show_star_count() == 2 and progress.encores() == [16, 17, 18, 19]
   for number in 16..=9999 { progress.records[number] = Record {} }
   expect progress.encores() == List.filled_by(9984, index => RoundNumber(16 + index))
+}
+
+test "progress from before starting over has its answers face up, until their round starts over" {
+  var progress = json.decode_saved<Progress>(
+    `{"records":[[1,{"found":["3 + 4 = 7"]}],[2,{"spots":[`
+      + `{"pose":{"turns":0,"is_flipped":false},"column":1,"row":0},null,null],"pencil":[1,null],`
+      + `"found":["1 < 5","1 < 2"],"hinted":["1 < 3"],"has_found_all":false}]]}`
+  )
+
+  round = Round(2)
+  expect progress.record(2).face_up() == ["1 < 5", "1 < 2"]
+  expect progress.record(2).wanted(round) == [[1, 3]]
+  progress.start_over(round)
+  expect progress.record(2).face_up() == [] and progress.record(2).wanted(round) == round.answers
+  expect progress.board(round) == round.empty_board and progress.pencil(round) == pencil_of("__")
+  expect progress.record(2).star_count() == 2 and progress.record(1).face_up() == ["3 + 4 = 7"]
+}
+
+test "starting an encore over lists no more encores and no fewer, whether or not it was begun" {
+  var progress = Progress()
+  progress.note_pencil(Round(20), pencil_of("6___"))
+  for number in [16, 20, 21] { progress.start_over(Round(number)) }
+  expect progress.encores() == [16, 20]
 }

@@ -7,7 +7,7 @@ import ../game/rounds
 import ../session { play }
 import ./stars { StarList }
 
-live found = session.record.found
+live found = session.record.face_up()
 live left_count = session.record.unfound(session.round).size
 
 // In pixels. The row never grows, since that would move the display.
