@@ -1,4 +1,6 @@
+import widgets/dialog { ConfirmDialog }
 import ./game/game { Game }
+import ./game/progress { Progress }
 import ./game/rounds
 import ./rules/hints
 import ./session
@@ -14,6 +16,10 @@ claim never uses hints.hint except [session.give_hint]
 claim never uses hints.hint_with except [session.give_hint]
 claim never uses Game.follow except [session.give_hint]
 
+// Starting over can't be undone, so it takes a yes.
+claim before session.start_over() { dialog.confirm returned true }
+claim never uses Progress.start_over except [session.start_over]
+
 view Page() {
   <main class="studio dark" on.keydown={handle_key(event)}>
     <title>"{rounds.title(session.round.number)} · Bent Wire Arithmetic"</title>
@@ -21,5 +27,6 @@ view Page() {
     <Stage/>
     <p class="remark tone-{session.remark.tone.name}" role="status">{session.remark.text}</p>
     <Controls/>
+    <ConfirmDialog/>
   </main>
 }

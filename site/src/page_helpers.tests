@@ -119,3 +119,9 @@ pub fn win_first_round(tab: BrowserTab) {
   tab.click("Turn")
   drag_on(tab, 4, 2.5, 0.5)
 }
+
+pub fn start_over(tab: BrowserTab) {
+  tab.click(css(".round-button"))
+  tab.click("Start over")
+  tab.click("Yes, start over")
+}

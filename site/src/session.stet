@@ -84,6 +84,16 @@ fn start_from_saved() {
   if @is_won { close_pad() }
 }
 
+pub live can_start_over =
+  @game.settled.placed_count() > 0 or not @pencil.is_blank() or not @record.face_up().is_empty()
+
+pub fn start_over() {
+  this_round = @round
+  @saved.change(it => it.start_over(this_round))
+  close_pad()
+  start_from_saved()
+}
+
 // Every move is made through this.
 pub fn play(move: fn(edit Game)) {
   before = @game.work()

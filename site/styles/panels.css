@@ -3,12 +3,15 @@
 dialog.panel {
   width: min(720px, 100vw - 20px);
   max-width: none;
+}
+
+dialog.panel, dialog.confirm {
   border: 2px solid #e0a23c;
   background: #1b1138;
   color: var(--cream);
 }
 
-dialog.panel::backdrop { background: #07031299; }
+dialog.panel::backdrop, dialog.confirm::backdrop { background: #07031299; }
 
 .panel-top {
   display: flex;
@@ -28,6 +31,18 @@ dialog.panel::backdrop { background: #07031299; }
 }
 
 .tally { margin: 0; color: var(--lilac); }
+
+.start-over {
+  display: flex;
+  align-items: center;
+  justify-content: space-between;
+  gap: 8px;
+  margin-top: 8px;
+}
+
+.start-over p { margin: 0; }
+.start-over button { flex: none; }
+.studio .confirm-buttons button.danger { border-color: #ffa3b5; color: #ffa3b5; }
 
 .tiles {
   display: grid;

@@ -1,4 +1,6 @@
 // A dialog with every round of the show, and the encores so far.
+import icons { Icon }
+import widgets/dialog
 import ../game/progress { Star }
 import ../game/rounds { RoundNumber, show_length }
 import ../session
@@ -13,6 +15,7 @@ pub view RoundPicker(on.close) {
     <p class="tally">
       "You have {session.progress.show_star_count()} of the show’s {show_length * Star.all.size} stars."
     </p>
+    <StartOver on.done={on.close()}/>
     for act, name in acts key act {
       <h3>{name}</h3>
       <div class="tiles">
@@ -26,6 +29,39 @@ pub view RoundPicker(on.close) {
       for number in session.progress.encores() { <Tile number={number} on.pick={on.close()}/> }
     </div>
   </Panel>
+}
+
+view StartOver(on.done) {
+  live name = rounds.title(session.round.number).lower_ascii()
+
+  action ask() {
+    skip if running
+
+    is_sure = await dialog.confirm(
+      "Start {@name} over?",
+      detail: "Its pieces go back to the tray, its pencil is rubbed out and its answers go face "
+        + "down. You keep your stars.",
+      accept: "Yes, start over",
+      is_destructive: true,
+    )
+
+    if not is_sure { return }
+    session.start_over()
+    await on.done()
+  }
+
+  <div class="start-over">
+    <p id="in-play">"You’re playing {@name}."</p>
+    <button
+      aria-haspopup="dialog"
+      aria-describedby="in-play"
+      disabled={not session.can_start_over}
+      on.click={ask()}
+    >
+      <Icon name={icons.rotate_ccw}/>
+      "Start over"
+    </button>
+  </div>
 }
 
 view Tile(number: RoundNumber, on.pick) {
