@@ -21,6 +21,9 @@ live addressed: RoundNumber? = RoundNumber.of((router.query("round") else "").to
 pub var round = Round(@addressed else @progress.latest_round)
 pub var game = Game(@progress.board(@round), @progress.pencil(@round))
 
+// How often the round had been started over when `game` was made.
+var start_over_count = @progress.record(@round.number).start_over_count
+
 // These change far less often than the game does during a drag.
 pub live board = @game.board
 pub live pencil = @game.pencil
@@ -34,6 +37,9 @@ tested claim @board.question == @round.empty_board.question
 // A move saves the whole board and pencil, so it has to start from those that are saved, whoever
 // saved them.
 tested claim @game.settled == @progress.board(@round) and @pencil == @progress.pencil(@round)
+
+// No game outlasts a start over, or its Undo could bring an answer back.
+tested claim @start_over_count == @record.start_over_count
 
 // A win that lights up has been recorded.
 tested claim if @board.verdict() is :correct(digits) { @record.face_up().has(@round.write(digits)) }
@@ -74,14 +80,19 @@ task catch_up_on_return {
 
 fn follow_other_tab() {
   kept = Work { board: @progress.board(@round), pencil: @progress.pencil(@round) }
-  if kept != @game.work() { start_from_saved() }
+
+  // Starting over may leave an empty display as it was, so it has to be told by its count.
+  if kept != @game.work() or was_started_over() { start_from_saved() }
 }
+
+fn was_started_over() -> Bool { @record.start_over_count != @start_over_count }
 
 // This forgets the moves to undo, since they led to some other board.
 fn start_from_saved() {
   @game = Game(@progress.board(@round), @progress.pencil(@round))
   @aside = none
-  if @is_won { close_pad() }
+  if @is_won or was_started_over() { close_pad() }
+  @start_over_count = @record.start_over_count
 }
 
 pub live can_start_over =
@@ -90,7 +101,6 @@ pub live can_start_over =
 pub fn start_over() {
   this_round = @round
   @saved.change(it => it.start_over(this_round))
-  close_pad()
   start_from_saved()
 }
 
@@ -106,11 +116,17 @@ pub fn play(move: fn(edit Game)) {
   (this_round, after) = (@round, @game.work())
   if after == before { return }
   @aside = none
-  @saved.change(it => {
+
+  // A tab may move before it hears of another's start over, and that move belongs to the old game.
+  known_count = @start_over_count
+  is_kept = @saved.change(it => {
+    if it.record(this_round.number).start_over_count != known_count { return false }
     it.note(this_round, after.board)
     it.note_pencil(this_round, after.pencil)
+    true
   })
 
+  if not is_kept { return start_from_saved() }
   if after.board != before.board { sound.play(cues.tune(before.board, after.board)) }
 }
 

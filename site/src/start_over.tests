@@ -1,4 +1,5 @@
 // Starting a round over, together with the rest of the game.
+import random
 import test_tabs { BrowserTab, css, open_tab, role }
 import ./page_helpers {
   Silence, chosen, earned, first_round_keys, marked, piece, press_keys, remark, start_over,
@@ -10,6 +11,7 @@ with test_tabs, Speaker = Silence {}
 
 const one_plus_seven = "1 right 2 left 3 left 4 left"
 const one_below_two = "1 r r right 2 r right 3 right right right"
+const one_below_five = "1 r r right 2 right right right 3 r right"
 const three_less_one = "1 r r right 2 r right 3 r right 4 r r r right"
 
 fn answers(tab: BrowserTab) -> List<Text> { tab.texts(css(".answers li")) }
@@ -186,4 +188,79 @@ test "a round starts over though nothing can be saved" {
   start_over(tab)
   expect_as_dealt(tab, dealt)
   expect answers(tab) == ["?", "?"]
+}
+
+test "another tab on that round starts over too, and no other round changes" {
+  set_time_limit(120s)
+  tab = open_tab("/")
+  press_keys(tab, first_round_keys)
+  tab.click("On to round 2")
+  (other, elsewhere) = (open_tab("/?round=2"), open_tab("/?round=3"))
+  dealt = pieces(other)
+  press_keys(tab, one_below_five)
+  press_keys(elsewhere, "1 right p")
+  expect answers(other) == ["1 < 5", "?", "?"]
+
+  start_over(tab)
+  expect_as_dealt(other, dealt)
+  expect other.is_visible("0 of 3 answers found") and answers(other) == ["?", "?", "?"]
+  expect elsewhere.is_enabled("Undo") and chosen(elsewhere) == 1
+  tab.visit("/?round=1")
+  expect tab.count(css(".won")) == 1 and answers(tab) == ["3 + 4 = 7", "?"]
+}
+
+test "a tab whose display was already empty starts over too, and can't undo its way to the answer" {
+  set_time_limit(120s)
+  (tab, other) = (open_tab("/?round=2"), open_tab("/?round=2"))
+  dealt = pieces(other)
+  for keys in ["c 2 r", "c p"] {
+    press_keys(other, "{one_below_five} {keys}")
+    expect other.is_enabled("Undo") and answers(tab) == ["1 < 5", "?", "?"]
+    start_over(tab)
+    expect_as_dealt(other, dealt)
+    other.press("ctrl+z")
+    expect answers(other) == ["?", "?", "?"]
+  }
+}
+
+test "a tab that missed a start over can't undo its way to the answer" {
+  set_time_limit(120s)
+  (tab, other) = (open_tab("/?round=2"), open_tab("/?round=2", browser: "other"))
+  dealt = pieces(tab)
+  for each_tab in [tab, other] { press_keys(each_tab, "{one_below_five} c") }
+  start_over(other)
+  was_hidden = each(true, false)
+  if was_hidden { tab.hide() }
+  tab.store(:local, "progress", other.stored(:local, "progress"), is_heard: false)
+  if was_hidden { tab.show() }
+  tab.press("ctrl+z")
+  expect answers(tab) == ["?", "?", "?"]
+  expect_as_dealt(tab, dealt)
+}
+
+// The session's own claims are checked after each step too.
+test "whatever two tabs do, each lists just what's been lit since the round last started over" {
+  set_time_limit(240s)
+  tabs = [open_tab("/?round=2"), open_tab("/?round=2")]
+  moves = ["h h h", "h h h", "c", "ctrl+z", "ctrl+shift+z", "3 f", "p 1 p"]
+  var rng = random.new(1), lit = List<Text>(), hidden_count = 0
+  for _ in 0..60 {
+    tab = tabs[rng.below(2)]
+    if rng.below(6) == 0 and is_offered(tab) {
+      start_over(tab)
+      hidden_count += lit.size
+      lit.clear()
+    }
+
+    for key in moves[rng.below(moves.size)].words() {
+      tab.press(key)
+      if remark(tab).strip_suffix(" is correct!") is some(answer) and not lit.has(Text(answer)) {
+        lit.push(Text(answer))
+      }
+    }
+
+    for each_tab in tabs { expect each_tab.texts(css(".found")) == lit }
+  }
+
+  expect hidden_count > 3
 }
