@@ -1,6 +1,6 @@
 import test_tabs { BoundingBox, BrowserTab, css, open_blank_tab, open_tab, role, wait }
 import ../game/rounds { Round }
-import ../page_helpers { first_round_keys, marked, press_keys, remark, stencils, tally }
+import ../page_helpers { first_round_keys, marked, press_keys, remark, start_over, stencils, tally }
 
 with test_tabs
 
@@ -268,4 +268,78 @@ test "the host's lines about the pencil move the display at no size" {
     expect tab.bounding_box(css(".frame")) == displays[index]
     if is_pad_open { expect pad_faults(tab) == [] }
   }
+}
+
+// What's wrong with the open dialog's buttons, as targets for a finger.
+fn dialog_faults(tab: BrowserTab, dialog: Str, labels: [Str]) -> List<Text> {
+  var found = List<Text>()
+  room = tab.bounding_box(css(dialog))
+  if not is_within(room, tab.bounding_box(css(".studio"))) { found.push("it's off the screen") }
+  if tab.overflows_horizontally(css(dialog)) { found.push("it scrolls sideways") }
+  for label in labels {
+    box = tab.bounding_box(label)
+    if not is_within(box, room) { found.push("{label} is out of sight") }
+    if min(box.width, box.height) < fingertip { found.push("{label} is small") }
+  }
+
+  found
+}
+
+// This has the longest title.
+test "at each size a finger can back out of starting over, or say yes, with no scrolling" {
+  set_time_limit(480s)
+  tab = open_blank_tab()
+  tab.add_touch_screen()
+  tab.visit("/?round=9999")
+  tab.set_reduced_motion(true)
+  for (width, height) in window_sizes {
+    tab.resize(width, height)
+    tab.tap("Hint")
+    tab.tap(css(".round-button"))
+    var found = dialog_faults(tab, "dialog.panel", ["Start over"])
+    button = tab.bounding_box("Start over")
+    tab.tap("Start over")
+    found.extend(dialog_faults(tab, "dialog.confirm", ["Cancel", "Yes, start over"]))
+    if tab.bounding_box("Yes, start over").overlaps(button) { found.push("two taps say yes") }
+    tab.tap("Cancel")
+    if tab.count(css(".piece.placed")) != 1 { found.push("backing out moved a piece") }
+    for label in ["Start over", "Yes, start over"] { tab.tap(label) }
+    if tab.count(css(".piece.placed, dialog")) != 0 { found.push("a tap missed") }
+    expect found.map(fault => "{width} by {height}: {fault}") == []
+  }
+}
+
+test "an encore is started over on a phone by finger, and the same encores are listed" {
+  set_time_limit(120s)
+  tab = open_blank_tab()
+  tab.add_touch_screen()
+  tab.visit("/?round=20")
+  press_keys(tab, "1 f r r right 2 r r r right 3 r right 4 right right 5 r r right 6 r r right")
+  expect remark(tab) == "6 + 6 = 12 is correct!"
+  tab.resize(320, 568)
+  for is_after in [false, true] {
+    tab.tap(css(".round-button"))
+    expect tab.texts(css(".tile strong"))[15..] == ["Encore 1", "Encore 5"]
+    expect tab.name_of(css(".tile[href$='=16'] .stars")) == "0 of 3 stars"
+    expect tab.name_of(css(".tile[href$='=20'] .stars")) == "2 of 3 stars"
+    if is_after { break }
+    tab.tap("Start over")
+    expect tab.is_visible("Start encore 5 over?")
+    tab.tap("Yes, start over")
+    expect tab.is_visible("0 of 2 answers found")
+  }
+}
+
+test "starting over takes away the button that lists the answers, and the display keeps still" {
+  set_time_limit(120s)
+  tab = open_tab("/?round=14")
+  tab.resize(360, 740)
+  display = tab.bounding_box(css(".frame"))
+  for _ in 0..4 { press_keys(tab, "c" + " h".repeat(9)) }
+  expect tab.is_visible(css(".answers button"))
+  start_over(tab)
+  expect tab.is_visible("0 of 4 answers found") and not tab.is_visible(css(".answers button"))
+  expect tab.count(css(".found")) == 0 and tab.bounding_box(css(".frame")) == display
+  press_keys(tab, " h".repeat(9))
+  expect readable_answers(tab) == round_14[..1] and not tab.is_visible(css(".answers button"))
 }
