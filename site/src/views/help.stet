@@ -46,6 +46,13 @@ pub view Help(on.close) {
         "that star, and Undo, Clear or a reload won’t change that. Hints after the first win cost "
         "nothing."
       </p>
+      <h3>"Starting a round over"</h3>
+      <p>
+        "To try a round afresh, press its name at the top, and then “Start over”. Its pieces go back "
+        "to the tray, its pencil is rubbed out, and each answer is face down until you make it again. "
+        "That can’t be undone. You keep your stars, but get no second chance at “No hints”, and "
+        "“Every answer” needs them all face up at once."
+      </p>
     </div>
   </Panel>
 }

@@ -26,3 +26,11 @@ test "the help explains the pencil, and lists the pad's keys by themselves" with
   expect tab.has_text(css("dl.shortcuts:not(.pad-keys)"), "Pencil")
   expect tab.texts(css(".pad-keys dt")) == ["Next position", "Previous position", "Blank", "Done"]
 }
+
+test "the help says how to start a round over, and what that keeps" with test_tabs {
+  tab = open_tab("/")
+  tab.click("How to play")
+  expect tab.has_text(css(".help"), "press its name at the top, and then “Start over”.")
+  expect tab.has_text(css(".help"), "each answer is face down until you make it again.")
+  expect tab.has_text(css(".help"), "You keep your stars")
+}
