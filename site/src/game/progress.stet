@@ -190,7 +190,11 @@ pub fn Progress.note_hint(edit self, round: Round, toward: [Digit]) {
 pub fn Progress.start_over(edit self, round: Round) {
   spec was = old @record(round.number)
   claim @record(round.number).face_up().is_empty()
-  claim @board(round) == round.empty_board and @pencil(round).is_blank()
+  claim @board(round) == round.empty_board
+  claim @pencil(round).is_blank()
+
+  // Other tabs can tell that it's happened, however little else it changed.
+  claim was == Record {} or @record(round.number).start_over_count > was.start_over_count
 
   // It takes no star away, and gives no second chance at "No hints".
   claim every star: Star { @record(round.number).has(star) == was.has(star) }
@@ -233,6 +237,7 @@ pub fn Progress.encores(self) -> List<RoundNumber> {
 pub fn Progress.board(self, round: Round) -> Board {
   spec saved_spots = @record(round.number).spots
   claim result.is_same_puzzle(round.empty_board)
+  claim if saved_spots.is_empty() { result == round.empty_board }
 
   // Whatever board of this round was kept comes back, with every piece where it was.
   claim every kept: Board {
@@ -242,6 +247,7 @@ pub fn Progress.board(self, round: Round) -> Board {
   var board = round.empty_board
   for piece, saved in @record(round.number).spots {
     invariant board.is_same_puzzle(round.empty_board)
+    invariant if piece == 0 { board == round.empty_board }
     invariant every kept: Board {
       if kept.is_same_puzzle(board) and kept.spots == saved_spots {
         every other in 0..board.wires.size {
