@@ -75,13 +75,13 @@ It makes no difference whether the pieces can make it, or whether you've found i
 - Every answer is face down.
 - There's nothing to undo or redo.
 
-It makes no sound, and it lasts through a reload. Another tab on that round starts over too, in all four ways, even if its display was already empty.
+It makes no sound, and it lasts through a reload. Another tab on that round starts over too, in all four ways, even if its display was already empty. A move that it makes before it hears is dropped.
 
 **An answer then counts as found only once you've made it again.** The list, the count, "Find another", the host and Hint all go by that, and the list is in the new order of finding. "Every answer" needs all of the answers face up at once.
 
 **No star is taken away, and no other round changes.** The show's total stays, and so do the encores that the dialog lists. "No hints" still goes by the round's very first win, so starting over gives no second chance at it, and a hint can't cost it once it's earned.
 
-Progress that an earlier version saved has all of its answers face up until you start their round over.
+Progress that an earlier version saved has all of its answers face up until you start their round over. A tab that's still running an earlier version doesn't know of starting over, so if it saves, every answer that was ever found is face up again. No star is lost by that.
 
 ## The rules
 
@@ -148,15 +148,16 @@ Each of these holds in any call that returns. None says that the page never pani
 
 **Progress,** from any saved record that can be read. The claims are in site/src/game/progress.stet.
 
-- Recording a move or a hint never takes away a star or an answer, and changes no other round's record.
-- Recording a board adds an answer exactly when the board is correct and its statement, as written, isn't there yet. It adds that statement and no other. Recording a hint adds none.
+- Recording a move or a hint never takes away a star or turns an answer face down, and changes no other round's record.
+- Recording a board turns an answer face up exactly when the board is correct and its statement, as written, isn't face up yet. That statement goes last in the list, and no other joins it. Nothing else that's recorded turns one face up.
+- Starting a round over leaves it with no answer face up, no piece placed and nothing pencilled. It changes none of its stars, wipes out no hint that came before its first win, changes no other round's record, and adds or removes no record.
 - A round gains "No hints" exactly when a win is recorded with no hint recorded before its first win. Once a hint has been recorded first, nothing that's recorded later gives it that star.
-- A round gains "Every answer" exactly when a win is recorded and each of its answers is then in the record. So it's never gained while the pieces can make a statement that isn't there.
-- The answers that are wanted for a hint are exactly those that haven't been found, or all of them once each has been.
+- A round gains "Every answer" exactly when a win is recorded and each of its answers is then face up. So it's never gained while the pieces can make a statement that isn't.
+- The answers that are wanted for a hint are exactly those that aren't face up, or all of them once each is.
 - A round's own board, once recorded, comes back with every piece where it was.
 - Recording the pencil changes nothing else in any record, so it's never a hint, and recording a board or a hint leaves it alone. A pencil with an entry for each position comes back as it was, and a record that has none gives a blank one.
 
-The compiler also checks that the page gets and follows hints only in `give_hint`, which is where they're recorded.
+The compiler also checks that the page gets and follows hints only in `give_hint`, which is where they're recorded, and that it starts a round over only after a yes.
 
 ## What's only tested
 
@@ -166,11 +167,13 @@ The compiler also checks that the page gets and follows hints only in `give_hint
 - That following hints from any position, with any pencil, ends in a win.
 - The two counts of bars that the pad shows, and the wording of the tally.
 - Which board and pencil Undo and Redo bring back, whether a dropped piece jumps to a spot and to which, and the order of the spots that a piece steps through.
-- That the page records each hint and each win, for the round in play, and that the record lasts through a reload and is shared between tabs. After every event in a page test, the board and the pencil have to be those that are saved for that round, and a win that's lit has to be in the record.
+- That the page records each hint and each win, for the round in play, and that the record lasts through a reload and is shared between tabs. After every event in a page test, the board and the pencil have to be those that are saved for that round, and a win that's lit has to be face up in the record.
+- That the page lists and counts just the answers that are face up, and that progress from an earlier version opens with them all face up.
+- The rest of starting over: when it's offered, what it asks, that it's for the round in play, how the pieces then lie, that the pad closes and Undo is emptied, that other tabs follow, and the total and the encores that the dialog shows.
 - When the pad opens and closes, and which position it fills. After every event in a page test, an open pad has to mean no selected piece and no win.
 - That the host warns of progress that can't be read, and for how long.
 - That the selected piece is the one that's marked, and that each key makes its move without selecting another first. The tests see that a mark shows, but not its color.
-- Everything on the screen: that wires are drawn on the bars that they count for, the signs, small digits and stencils, dragging, touch, keys, the stars that are shown, saving and the layout at seventeen window sizes, at each of which every found answer has to be readable and the display has to keep still. At each of them the pad is worked by touch too, and its buttons have to be at least 24 pixels each way. The tests check which notes are played, but not how they sound.
+- Everything on the screen: that wires are drawn on the bars that they count for, the signs, small digits and stencils, dragging, touch, keys, the stars that are shown, saving and the layout at seventeen window sizes, at each of which every found answer has to be readable and the display has to keep still. At each of them the pad and "Start over" are worked by touch too, and their buttons have to be at least 24 pixels each way. The tests check which notes are played, but not how they sound.
 
 ## The code
 
