@@ -113,7 +113,7 @@ These limits are accepted:
 
 ## What's proved
 
-Each of these holds in any call that returns. None says that the page never panics, or that a search ends.
+The proofs are about the game's rules, and not the page around them. That a tap or a key makes the right move on the right piece, and that the result is drawn and saved, is only tested. No proof says that the page never stops with an error, or that a search ends.
 
 **The board,** for every question and set of pieces. The claims are in site/src/rules.
 
@@ -125,13 +125,15 @@ Each of these holds in any call that returns. None says that the page never pani
 - The board is judged correct exactly when every piece is placed, every position reads as a digit, and those digits make the statement true. Each kind of statement is checked against its arithmetic, written out in full.
 - A position offers a digit exactly when all of its lit bars are in that digit's form. So a digit that could be reached by adding pieces is never ruled out.
 
-**Answers and hints,** on a board of any size. The claims are in solver.stet and hints.stet there, and in game/rounds.stet.
+**Answers and hints,** on a board of any size. The claims are in solver.stet and hints.stet there, and in game/rounds.stet and game/progress.stet.
 
 - A round lists a statement as an answer exactly when some way of placing its pieces wins with it.
-- A hint rubs out a digit exactly when some answer is wanted and none that's wanted has every pencilled digit. The digit is the leftmost that differs from any of the wanted answers that differ in the fewest positions. Otherwise the next three lines hold, with only the answers that have every pencilled digit counted as wanted.
-- A hint is given exactly when the pieces can make one of the answers that are wanted, and the board isn't already showing one.
-- A piece that a hint places was off the display, fits there, and leaves a way to win with a wanted answer that moves no placed piece.
-- A hint takes a piece off only when no wanted answer can be reached without moving one. The piece is one that has to move in a win that moves as few placed pieces as any.
+- The answers that are wanted for a hint are exactly those that aren't face up, or all of them once each is.
+- A hint rubs out a digit exactly when there are wanted answers, but none has every pencilled digit. It looks at those that differ from the pencil in the fewest positions, and rubs out the leftmost digit that differs from at least one of them.
+- Otherwise it aims for the wanted answers that do have every pencilled digit:
+  - There's a hint exactly when the pieces can make one of those, and the display isn't already showing one.
+  - A piece that it places was off the display and fits there. One of those answers can then be finished without moving a placed piece.
+  - It takes a piece off only when none of them can be finished that way. It finds a win that moves the fewest placed pieces, and takes off one that has to move.
 
 **The pencil,** on any board. The claims are in pencil.stet there.
 
@@ -141,30 +143,29 @@ Each of these holds in any call that returns. None says that the page never pani
 
 **Moves,** from any state that play can reach. The claims are in site/src/game/game.stet.
 
-- No move but Clear, "Find another", Undo and Redo changes where any piece lies on the display other than the selected one, or changes the question or a piece's shape. Clear and "Find another" take every piece off, and keep the question and the shapes.
+- Clear and "Find another" take every piece off. Any other move leaves each placed piece where it is, apart from the selected one. None changes the question or a piece's shape. This leaves out Undo and Redo, which are only tested.
 - The board that's shown is the one that the latest move left, apart from a piece that's being dragged.
-- Turn and Flip turn and flip the selected piece, and Put back returns it to the tray. A dragged piece that has a spot to land on lands there, the same way round. Stepping places a piece unless it fits nowhere that way round. Following a hint places its piece if that fits, or takes it off.
+- Turn and Flip turn and flip the selected piece, and Put back returns it to the tray. A dragged piece that has a spot to land on lands there, the same way round. Stepping places a piece unless it fits nowhere that way round. A hint to place a piece places it if it fits, and a hint to take one off takes it off.
 - Pencilling, blanking and a hint that rubs out a digit change just that position, and "Rub out all" leaves none filled. None of them moves, turns or selects a piece. "Find another" rubs the pencil out too, and no other move but Undo and Redo changes it.
 
-**Progress,** from any saved record that can be read. The claims are in site/src/game/progress.stet.
+**Progress,** from any saved record that can be read. These cover what this version records, and not what an earlier one saves over it. The claims are in site/src/game/progress.stet.
 
 - Recording a move or a hint never takes away a star or turns an answer face down, and changes no other round's record.
 - Recording a board turns an answer face up exactly when the board is correct and its statement, as written, isn't face up yet. That statement goes last in the list, and no other joins it. Nothing else that's recorded turns one face up.
 - Starting a round over leaves it with no answer face up, no piece placed and nothing pencilled. It changes none of its stars, wipes out no hint that came before its first win, changes no other round's record, and adds or removes no record.
-- A round gains "No hints" exactly when a win is recorded with no hint recorded before its first win. Once a hint has been recorded first, nothing that's recorded later gives it that star.
+- A round gains "No hints" only by a win, and never once a hint has been recorded before its first win. That a first win with no hint does earn the star is only tested.
 - A round gains "Every answer" exactly when a win is recorded and each of its answers is then face up. So it's never gained while the pieces can make a statement that isn't.
-- The answers that are wanted for a hint are exactly those that aren't face up, or all of them once each is.
 - A round's own board, once recorded, comes back with every piece where it was.
 - Recording the pencil changes nothing else in any record, so it's never a hint, and recording a board or a hint leaves it alone. A pencil with an entry for each position comes back as it was, and a record that has none gives a blank one.
 
-The compiler also checks that the page gets and follows hints only in `give_hint`, which is where they're recorded, and that it starts a round over only after a yes.
+The compiler also checks two things about the page: it gets and follows hints in just one place, `give_hint`, and it starts a round over only after a yes.
 
 ## What's only tested
 
 - The definitions that the proofs start from: the table of forms, where a digit's bars are, which way each heading points, and how a round's pieces are read from their letters.
 - That each of the 9,999 rounds can be won, lists no answer twice, and has the same pieces and answers that it has always had. The test deals them all.
 - How a statement is written, which is also how an answer is saved. The test that no two are written alike tries every true statement.
-- That following hints from any position, with any pencil, ends in a win.
+- That following hints from any position, with any pencil, ends in a win, and that Hint is unavailable on a winning display.
 - The two counts of bars that the pad shows, and the wording of the tally.
 - Which board and pencil Undo and Redo bring back, whether a dropped piece jumps to a spot and to which, and the order of the spots that a piece steps through.
 - That the page records each hint and each win, for the round in play, and that the record lasts through a reload and is shared between tabs. After every event in a page test, the board and the pencil have to be those that are saved for that round, and a win that's lit has to be face up in the record.
