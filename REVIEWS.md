@@ -35,3 +35,30 @@ Two bugs, both of which select a piece that the player didn't choose. Neither lo
 - Speed: 120 of the larger encores each loaded in under 0.4 s, and a hint on a jumbled round 14 took under 0.05 s.
 
 Not tried: a real phone, another browser, a screen reader, and two tabs that save at the same instant.
+
+## 2027-01-09, again, at 5046cc0
+
+No new bug. The code hasn't changed since the review above, so its two bugs stand. This one looked at what that one's model left out, at every encore, at older saves and at other browser settings. Each case starts with nothing saved, on the built page in Chromium, with its emulated finger.
+
+### For the owner to decide
+
+- **With the browser's text set larger, buttons are lost.** At 24 px ("Very large") and 1024 × 650, press H nine times in round 14. The applause runs over the host's line and the buttons, and a click on Undo does nothing. At 900 × 700, more than half of Turn and of Pencil is off the screen, with no way to scroll to them. At 20 px ("Large") and 360 × 640, most of "How to play" is off the screen in round 12.
+- **A screen reader isn't told which piece is selected.** In round 1, press 2 and then H. The accessibility tree has the focus on piece 2 and no mark on piece 1, and the host says only "Try that one there." Enter then moves piece 1. The signs also come before all of the digits, as in "+, =, Digit 1, Digit 2, Digit 3", so they don't say where one number ends.
+- **On a phone, a tap on a digit that has a wire can close the pad.** In round 1 at 390 × 664, tap Hint, Pencil and then the middle of the first digit. That's 21 pixels from the wire, but it selects piece 1, where a mouse chooses the position. It's akin to the tap on a nearby wire above. The pad's own positions are the way round it.
+- **A second tab decides which round the next visit opens.** With round 3 open, open round 7 in another tab and close it. Play on in round 3, and then open `/`. It's round 7. Round 3's board is kept.
+- **With a Russian keyboard layout, the R key doesn't turn a piece,** though Ctrl+Z still undoes.
+- **With forced colors on a light theme, the Sound button can hardly be seen** while the sound is on. It's cream on white, with no border.
+
+For whoever mends bug 2 above: if a script clicks through "Start over" while a piece has the focus, that piece is selected afterward. A mouse and a finger don't do that in Chromium, so it isn't counted here. A browser that doesn't focus a pressed button might.
+
+### Tried, with nothing found
+
+- All 9,999 rounds, as the page deals them. A separate solver read each one's pieces from the page, and found the number of answers that the page gives, which was never zero. The slowest round was dealt in 0.33 s.
+- About 29,000 random steps in the 15 rounds and 146 encores, against that solver. It checked about 4,900 hints (what's placed, taken off or rubbed out, and the host's reason), 3,400 steps of Undo and Redo, where 595 drags landed by mouse and by finger, and the number of stars after each step.
+- Progress saved by four earlier builds (f8e7168, 3b82423, f7e3e25 and eb5686f). Each opened with the same boards, answers and stars, and kept its stars through a start over.
+- 283 window sizes from 320 × 454 and 568 × 320 up to 2560 × 1440, in six rounds, each fresh, with the pad open and won. With the usual text size, no button or tray cell was covered or off the screen.
+- Doing things twice: a double tap on a round's tile that lies over Hint takes no hint, and nor does one on "Yes, start over", though that can select the piece beneath. Quick taps on the pad and on Hint all count. Undo goes back 1,000 moves, and no further.
+- Storage that's blocked, or wiped while the page is open, and a tab that's frozen while another wins. Two tabs that save at once lose a change, as README.md accepts, and 20 ms apart they didn't.
+- A drop on a button or outside the window, a long press before a drag, turning the phone during one, a right-click on a loose piece's ring, and a tap on each bar of a win in rounds 9 and 14.
+
+Not tried: a real phone, another browser and a real screen reader.
