@@ -1,5 +1,10 @@
-import test_tabs { BrowserTab, css, open_blank_tab, wait }
-import ./page_helpers { Silence, chosen, marked }
+import json
+import random
+import test_tabs { BrowserTab, css, open_blank_tab }
+import ./game/progress { Progress }
+import ./game/rounds { Round }
+import ./page_helpers { Silence, chosen, click_here, marked, piece, press_keys }
+import ./rules/board { Board }
 import ./sound { Speaker }
 
 with test_tabs, Speaker = Silence {}
@@ -18,7 +23,6 @@ fn open_by_finger(round: Int, width: Int, height: Int) -> BrowserTab {
 fn tap_at(tab: BrowserTab, pixel: Pixel) {
   tab.finger_down(css(".studio"), pixel.x, pixel.y)
   tab.finger_up()
-  wait(500ms)
 }
 
 fn middle(tab: BrowserTab, selector: Str) -> Pixel {
@@ -74,4 +78,83 @@ test "with the pad open, a tap beside a wire chooses the position, and one on it
 
   tap_at(tab, on_digit(tab, 2, 0.0, -1.0))
   expect chosen(tab) is none and marked(tab) == [1]
+}
+
+// How many bars a point is from each piece's strokes, if it's placed. The point is in bars from the
+// middle of the first digit, and each stroke is taken to stop `short` of its joints.
+fn distances(board: Board, x: F64, y: F64, short: F64) -> List<F64> {
+  List.filled_by(board.wires.size, index => {
+    spot = board.spots[index] else return 99.0
+    joints = board.wires[index].joints.map(joint => spot.apply(joint))
+    var least = 99.0
+    for end in 1..joints.size {
+      (from, to) = (joints[end - 1], joints[end])
+      across = (F64(from.x + to.x) / 4.0 - 0.5 - x).abs()
+      down = (F64(from.y + to.y) / 4.0 - 1.0 - y).abs()
+      (along, aside) = if from.y == to.y { (across, down) } else { (down, across) }
+      least = min(least, max(along - 0.5 + short, 0.0).hypot(aside))
+    }
+
+    least
+  })
+}
+
+fn names(tab: BrowserTab) -> List<Text> {
+  List.filled_by(tab.count(css(".piece")), index => tab.name_of(piece(index + 1)))
+}
+
+// After some hints, these leave the selected piece placed, in the tray or perhaps loose, or leave
+// none selected, with the pad closed or open.
+const lead_ups: List<Text> = ["", "backspace", "r", "r r r", "escape", "p"]
+
+test "wherever a tap falls on the display, it acts on the piece that's there and on no other" {
+  set_time_limit(240s)
+  (number, width, height, is_finger) =
+    each((14, 320, 568, true), (8, 390, 664, true), (12, 844, 340, true), (14, 390, 664, false))
+  (round, tab) = (Round(number), open_by_finger(number, width, height))
+  var rng = random.new(number + width), in_ring = 0, on_wire = 0, clear = 0
+  for lead_up in lead_ups + lead_ups + lead_ups + lead_ups {
+    press_keys(tab, "escape c" + " h".repeat(2 + rng.below(3)) + " " + lead_up)
+    board = json.decode<Progress>(tab.stored(:local, "progress") else "").board(round)
+    (was_marked, was_chosen, before) = (marked(tab), chosen(tab), names(tab))
+    ring = if tab.count(css(".handle")) == 1 { some(middle(tab, ".handle")) } else { none }
+    origin = on_digit(tab, 1, 0.0, 0.0)
+    bar = on_digit(tab, 1, 1.0, 0.0).x - origin.x
+    digit = rng.below(round.empty_board.question.digit_count())
+    (dx, dy) = (1.2 * rng.float() - 0.6, 2.2 * rng.float() - 1.1)
+    near = ring else on_digit(tab, digit + 1, 0.0, 0.0)
+    pixel = Pixel {
+      x: near.x + dx * bar,
+      y: near.y + dy * bar * if ring is none { 1.0 } else { 0.55 },
+    }
+
+    if is_finger {
+      tap_at(tab, pixel)
+    } else {
+      tab.point_at(css(".studio"), pixel.x, pixel.y)
+      click_here(tab)
+    }
+
+    (x, y) = ((pixel.x - origin.x) / bar, (pixel.y - origin.y) / bar)
+    is_beside = distances(board, x, y, 0.0).map(distance => distance <= 1.0 / 3.0)
+    wire = distances(board, x, y, 0.18).find_where(distance => distance < 0.25)
+    if ring is not none {
+      expect marked(tab) == was_marked and names(tab) != before
+      in_ring += 1
+    } else if not is_beside.has(true) {
+      expect marked(tab).all(it => was_marked.has(it))
+      expect chosen(tab) == was_chosen.map(_ => digit + 1)
+      clear += 1
+    } else if wire is some(index) and is_beside.count(it => it) == 1 {
+      expect marked(tab) == [index + 1] and chosen(tab) is none
+      on_wire += 1
+    }
+
+    // Only a piece that was selected, and still is, can have moved.
+    for index, name in names(tab) {
+      expect name == before[index] or (was_marked == [index + 1] and marked(tab) == was_marked)
+    }
+  }
+
+  expect in_ring > 0 and on_wire > 0 and clear > 0
 }
