@@ -80,6 +80,23 @@ test "with the pad open, a tap beside a wire chooses the position, and one on it
   expect chosen(tab) is none and marked(tab) == [1]
 }
 
+test "a loose piece's wire is its own outside its ring too" {
+  tab = open_by_finger(1, 390, 664)
+  for label in ["Hint", "Turn"] { tab.tap(label) }
+  (box, before) = (tab.bounding_box(css("#piece-1 .gas")), tab.name_of(piece(1)))
+
+  // Its top stroke runs across, a whole bar from its middle.
+  tap_at(tab, Pixel { x: box.x + box.width / 2.0, y: box.y + 6.0 })
+  expect marked(tab) == [1] and tab.name_of(piece(1)) != before
+}
+
+test "a screen reader's press is on the piece that it names, wherever it's said to fall" {
+  tab = open_by_finger(1, 390, 664)
+  press_keys(tab, "h h escape")
+  for event in ["pointerdown", "pointerup"] { tab.fire_event(piece(1), event) }
+  expect marked(tab) == [1]
+}
+
 // How many bars a point is from each piece's strokes, if it's placed. The point is in bars from the
 // middle of the first digit, and each stroke is taken to stop `short` of its joints.
 fn distances(board: Board, x: F64, y: F64, short: F64) -> List<F64> {

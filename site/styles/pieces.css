@@ -78,8 +78,7 @@
 .piece.selected:is(.placed, .dragged) .grip { visibility: visible; }
 .piece:hover .halo, .piece.selected .halo { opacity: 0.9; }
 
-/* A loose piece has no power, and lies askew so that it can't be taken for a placed one. */
-.piece.loose .body { rotate: -9deg; }
+/* A loose piece has no power. */
 .piece.loose .halo { opacity: 0; }
 .piece.loose .core { stroke: #1a1033; }
 

@@ -13,6 +13,32 @@ pub fn Vector.times(self, factor: F64) -> Vector { Vector { x: @x * factor, y: @
 
 pub fn Vector.distance_to(self, other: Vector) -> F64 { (@x - other.x).hypot(@y - other.y) }
 
+pub fn Vector.length(self) -> F64 { @x.hypot(@y) }
+
+// Clockwise on the screen, about the origin.
+pub fn Vector.rotated(self, degrees: F64) -> Vector {
+  (sine, cosine) = (degrees.to_radians().sin(), degrees.to_radians().cos())
+  Vector { x: @x * cosine - @y * sine, y: @x * sine + @y * cosine }
+}
+
+// How far this is from a line that runs straight from each point to the next.
+pub fn Vector.distance_from(self, line: [Vector]) -> F64 {
+  var least = @distance_to(line[0])
+  for end in 1..line.size {
+    (step, offset) = (line[end].minus(line[end - 1]), @minus(line[end - 1]))
+    along = (offset.x * step.x + offset.y * step.y) / (step.x * step.x + step.y * step.y)
+    least = min(least, offset.distance_to(step.times(along.clamp(0.0, 1.0))))
+  }
+
+  least
+}
+
+pub data Rectangle { x: F64, y: F64, width: F64, height: F64 }
+
+pub fn Rectangle.has(self, point: Vector) -> Bool {
+  @x <= point.x <= @x + @width and @y <= point.y <= @y + @height
+}
+
 // The smallest upright box that holds some points.
 pub data Bounds { center: Vector, longest_side: F64 }
 

@@ -1,12 +1,21 @@
 // Where things go on the stage, in the units of its viewBox.
-import ../game/vector { Vector, bounds }
+import ../game/vector { Rectangle, Vector, bounds }
 import ../rules/board { Board }
+import ../rules/grid { digit_pitch }
 
 pub const bar_length = 100.0
 pub const half_bar = bar_length / 2.0
 
+// A loose piece has a ring, and lies this many degrees askew so that it can't be taken for a placed
+// one.
+pub const ring_radius = 0.9 * bar_length
+pub const loose_tilt = -9.0
+
 const digits_top = 92.0
 const tray_gap = 26.0
+
+// How far the box that chooses a position for the pad reaches past its bars.
+const chooser_margin = 44.0
 
 pub data Layout {
   width: F64,
@@ -64,6 +73,22 @@ pub fn Layout.home(self, piece: Int) -> Vector {
   Vector {
     x: @width / 2.0 + (F64(column) - F64(in_row - 1) / 2.0) * @tray_cell,
     y: @tray_top() + (F64(row) + 0.5) * @tray_cell,
+  }
+}
+
+pub fn Layout.cell(self, piece: Int) -> Rectangle {
+  (home, side) = (@home(piece), @tray_cell * 0.93)
+  Rectangle { x: home.x - side / 2.0, y: home.y - side / 2.0, width: side, height: side }
+}
+
+// The box that chooses a position for the pad, which takes in its small digits too.
+pub fn Layout.chooser(self, position: Int) -> Rectangle {
+  top = @origin.y - chooser_margin
+  Rectangle {
+    x: @origin.x + F64(position * digit_pitch) * half_bar - chooser_margin,
+    y: top,
+    width: bar_length + 2.0 * chooser_margin,
+    height: @cabinet_height - 2.0 * top,
   }
 }
 

@@ -1,6 +1,7 @@
 // The SVG paths of wires and digits.
 import ../game/vector { Vector, bounds }
 import ../rules/digits { Bar }
+import ../rules/grid { Pose }
 import ../rules/wire { Wire }
 import ./layout { half_bar }
 
@@ -52,9 +53,28 @@ pub fn ticks_path(wire: Wire) -> Text {
   path
 }
 
-fn centered_joints(wire: Wire) -> List<Vector> {
-  center = bounds(wire.joints).center
-  wire.joints.map(joint => Vector.of(joint).minus(center).times(half_bar))
+// Points along `wire_path`, once the wire is in this pose: the ends of each straight part, and the
+// middle of each curve between them.
+pub fn center_line(wire: Wire, pose: Pose) -> List<Vector> {
+  joints = centered_joints(wire, pose: pose)
+  var line = List<Vector>()
+  for index in 1..joints.size {
+    (from, to) = (joints[index - 1], joints[index])
+    margin = to.minus(from).times(inset)
+    if line.last() is some(last) {
+      line.push(from.plus(last.minus(from).plus(margin).times(0.25)))
+    }
+
+    line.extend([from.plus(margin), to.minus(margin)])
+  }
+
+  line
+}
+
+fn centered_joints(wire: Wire, pose: Pose = Pose {}) -> List<Vector> {
+  joints = wire.joints.map(joint => pose.apply(joint))
+  center = bounds(joints).center
+  joints.map(joint => Vector.of(joint).minus(center).times(half_bar))
 }
 
 fn line_through(joints: [Vector]) -> Text {

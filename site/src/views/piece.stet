@@ -3,7 +3,7 @@ import ../game/game { Whereabouts, center }
 import ../game/vector { Vector }
 import ../rules/grid { Pose, Spot }
 import ../rules/wire { Wire }
-import ./layout { Layout }
+import ./layout { Layout, loose_tilt }
 import ./outlines { glow_path, wire_path }
 import ./tube { Tube }
 
@@ -42,6 +42,7 @@ pub view Piece(
   >
     <g
       class="body"
+      style.rotate="{if whereabouts is :loose(_) { loose_tilt } else { 0.0 }}deg"
       style.transform="scale({@scale * mirror(pose)}, {@scale}) rotate({90 * @turns}deg)"
     >
       <path class="grip" d={wire_path(wire)}/>

@@ -16,41 +16,32 @@ const bulb_spacing = 46.0
 // How far a number's window reaches past its bars.
 const window_margin = 26.0
 
-// The same for the box that chooses a position for the pad, which takes in its small digits too.
-const chooser_margin = 44.0
-
 // This goes from corner to corner of a digit, on the slant, where no wire can hide it.
 const cross_path = "M-14 -14L114 214M114 -14L-14 214"
 
-// `chosen` is the pad's position, and while there is one, a press on another chooses that.
-pub view Scoreboard(
-  board: Board,
-  pencil: Pencil,
-  chosen: Position?,
-  layout: Layout,
-  on.choose: Position,
-) {
+// `chosen` is the pad's position, or none while it's closed.
+pub view Scoreboard(board: Board, pencil: Pencil, chosen: Position?, layout: Layout) {
   <Cabinet layout={layout}/>
   <g transform="translate({layout.origin.x} {layout.origin.y})">
     <Windows question={board.question}/>
     for position in 0..board.question.digit_count() {
       <Place board={board} pencil={pencil} position={position} columns={layout.candidate_columns}/>
     }
-    if chosen is not none {
-      for position in 0..board.question.digit_count() {
-        <rect
-          class="chooser"
-          class.chosen={chosen == position}
-          x={left_of(position) - chooser_margin}
-          y={-chooser_margin}
-          width={bar_length + 2.0 * chooser_margin}
-          height={layout.cabinet_height - 2.0 * (layout.origin.y - chooser_margin)}
-          rx="20"
-          on.pointerdown={on.choose(position)}
-        />
-      }
-    }
   </g>
+  if chosen is not none {
+    for position in 0..board.question.digit_count() {
+      box = layout.chooser(position)
+      <rect
+        class="chooser"
+        class.chosen={chosen == position}
+        x={box.x}
+        y={box.y}
+        width={box.width}
+        height={box.height}
+        rx="20"
+      />
+    }
+  }
 }
 
 view Cabinet(layout: Layout) {

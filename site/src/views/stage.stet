@@ -5,18 +5,20 @@ import ../game/vector { Vector }
 import ../rules/pencil { Pencil }
 import ../session { play }
 import ./answers { Applause }
-import ./layout { Layout, bar_length }
+import ./layout { Layout, ring_radius }
 import ./pad { Pad }
 import ./piece { Ghost, Piece }
 import ./scoreboard { Scoreboard }
 import ./sparks { Sparks }
+import ./targets { pieces_at, position_at }
 import ./tube { Haze }
 
 // How far above a finger a piece is carried, in half bars.
 const finger_rise = 2.2
 
-// A press that hasn't yet turned out to be a drag.
-data Press { piece: Int?, place: Vector }
+// A press that hasn't yet turned out to be a drag. A drag takes the piece that the browser says was
+// pressed, and a tap the one that it fell on.
+data Press { grabbed: Int?, tapped: Int?, place: Vector }
 
 var is_upright = window_is_upright()
 var pointers = gestures.Pointers()
@@ -63,22 +65,35 @@ fn on_grid(event: PointerEvent) -> Vector {
 
 // Only the latest pointer is followed, so a second finger interrupts the first.
 fn begin_press(event: PointerEvent) {
-  piece = @pressed_piece.take()
+  grabbed = @pressed_piece.take()
   interrupt()
+  tapped = tapped_piece(event, grabbed)
   if event.button == 0 {
     @pointers.press(event)
-    @press = Press { piece, place: on_grid(event) }
-  } else if event.button == 2 and piece is not none {
+    @press = Press { grabbed, tapped, place: on_grid(event) }
+  } else if event.button == 2 and tapped is not none {
     play(game => {
-      game.select(piece)
+      game.select(tapped)
       game.flip()
     })
   }
 }
 
+fn tapped_piece(event: PointerEvent, grabbed: Int?) -> Int? {
+  near = pieces_at(session.game, @layout, @layout.to_stage(on_grid(event)))
+
+  // A screen reader presses a piece as a mouse would, but in the middle of its box, off its wire.
+  if not (event.touch or event.pen) and grabbed is some(piece) and not near.has(piece) {
+    return piece
+  }
+
+  // The pad hides the tray.
+  near.first_where(piece => not session.is_pad_open or session.board.spots[piece] is not none)
+}
+
 fn follow_pointer(event: PointerEvent) {
   if @pointers.move(event) is none { return }
-  if @press.take() is some(start) and start.piece is some(piece) {
+  if @press.take() is some(start) and start.grabbed is some(piece) {
     play(
       game => game.pick_up(piece, start.place, rise: if event.touch { finger_rise } else { 0.0 })
     )
@@ -92,9 +107,16 @@ fn end_press(event: PointerEvent) {
   is_tap = @pointers.lift(event)
   if @pointers.count() > 0 { return }
   match @press.take() {
-    some(Press { piece: some(piece), .. }) if is_tap => play(game => game.tap_piece(piece))
-    some(tap) if is_tap => play(game => game.tap_stage(tap.place))
+    some(Press { tapped: some(piece), .. }) if is_tap => play(game => game.tap_piece(piece))
+    some(tap) if is_tap => tap_stage(tap.place)
     else => play(game => game.drop())
+  }
+}
+
+fn tap_stage(place: Vector) {
+  play(game => game.tap_stage(place))
+  if position_at(session.game, @layout, @layout.to_stage(place)) is some(position) {
+    session.choose(position)
   }
 }
 
@@ -127,7 +149,6 @@ pub view Stage() {
           pencil={@stencilled}
           chosen={session.chosen}
           layout={@layout}
-          on.choose={session.choose(value)}
         />
         <Tray/>
         <Pieces key={session.round.number}/>
@@ -149,28 +170,33 @@ pub view Stage() {
 
 // The whole of a cell stands for the piece that's in it, which is kinder to fingers.
 view Tray() {
-  live side = @layout.tray_cell * 0.93
-
   for piece in 0..session.board.wires.size {
-    home = @layout.home(piece)
+    cell = @layout.cell(piece)
     is_filled = session.game.whereabouts(piece) is :in_tray
     <rect
       class="cell tint-{piece}"
       class.filled={is_filled}
       class.selected={is_filled and session.game.selected == piece}
-      x={home.x - @side / 2.0}
-      y={home.y - @side / 2.0}
-      width={@side}
-      height={@side}
+      x={cell.x}
+      y={cell.y}
+      width={cell.width}
+      height={cell.height}
       rx="20"
       on.pointerdown={if is_filled { @pressed_piece = piece }}
     />
   }
 }
 
-// Tab selects each piece in turn. A press gives it the focus too, but there selecting is up to the
-// tap or the drag that follows.
+// Tab selects each piece in turn. A press gives one the focus too, but there selecting is up to the
+// tap or the drag.
 view Pieces() {
+  // After a finger lifts, the browser sends a mousedown to some piece nearby, and focuses that.
+  var moused: Int? = none
+
+  fn take_focus(piece: Int) {
+    if @moused.take() != piece and @press is none { play(game => game.select(piece)) }
+  }
+
   live landing = if session.game.is_dragging() { session.game.landing() } else { none }
 
   if session.game.selected is some(piece) and @landing is some(spot) {
@@ -188,7 +214,9 @@ view Pieces() {
       tabindex="0"
       aria-label={describe_piece(session.game, piece)}
       on.pointerdown={@pressed_piece = piece}
-      on.focus={if @press is none { play(game => game.select(piece)) }}
+      on.mousedown={@moused = piece}
+      on.blur={if @moused == piece { @moused = none }}
+      on.focus={take_focus(piece)}
       on.keydown.enter={session.step_or_select(piece)}
       on.keydown.space.prevent={session.step_or_select(piece)}
     />
@@ -201,7 +229,7 @@ view Pieces() {
       class="handle tint-{piece}"
       cx={middle.x}
       cy={middle.y}
-      r={0.9 * bar_length}
+      r={ring_radius}
       on.pointerdown={@pressed_piece = piece}
     />
   }
