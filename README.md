@@ -24,6 +24,8 @@ It's written in Stet, whose pages are experimental, and it has been tried only i
 
 The selected piece is always marked, and it's the only one that these keys move. On a winning display its mark is a blue band, and the wires stay gold. On any piece, Enter and Space do what → does. If none is selected, they select the one that has the focus, and move nothing. On a button or a link, they're the browser's own.
 
+A piece becomes selected only when you choose it or a hint moves it. Coming back to the tab or the window, or closing a dialog, selects nothing, lets go of nothing and leaves the host's line as it was. Leaving does give up a drag, and another tab's move in the same round is followed, with no piece selected.
+
 A tap acts on one piece at most. In a loose piece's ring it's that piece's, and in the tray it goes by the cell. **Near misses have one rule,** for a mouse and a finger, whatever is selected and whether or not the pad is open: a tap within three tenths of a bar of a wire's center line is on that wire, or on the nearest if there are several. Any other tap selects no piece. A finger can start a drag from farther off, as far as the browser allows.
 
 A piece that doesn't fit lies loose where it was dropped, and counts for nothing until it's turned or moved so that it does. It goes back to the tray if another is selected. Hint places one piece, takes off one that's in the way, or rubs out a pencilled digit, and leads toward an answer that you haven't found.

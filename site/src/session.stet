@@ -111,7 +111,7 @@ pub fn play(move: fn(edit Game)) {
   move(edit @game)
   if @game.selected is not none or @is_won { close_pad() }
 
-  // Selecting a piece or leaving the window comes here too, and that warning has to outlast them.
+  // Selecting a piece comes here too, and that warning has to outlast it.
   if @aside != host.progress_lost or @game.arrangement() != arrangement { @aside = none }
   (this_round, after) = (@round, @game.work())
   if after == before { return }

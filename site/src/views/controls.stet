@@ -4,6 +4,7 @@ import widgets/shortcuts { Keys }
 import ../rules/digits { Digit }
 import ../session { play }
 import ./pad
+import ./stage
 
 pub table Command   | label: Str                  | keys: Keys    | icon: Drawing? {
   turn              | "Turn"                      | "r"           | icons.rotate_cw
@@ -81,7 +82,12 @@ fn run(command: Command) {
 // The number keys pencil while the pad is open. Otherwise they select the pieces, in their order in
 // the tray.
 pub fn handle_key(event: KeyEvent) {
-  if shortcuts.keys_of(event) is some(keys) and keys.parse_digits(10) is some(number) {
+  keys = shortcuts.keys_of(event) else return
+  if keys is "tab" | "shift+tab" { return stage.hear_tab_key() }
+
+  // If Escape is held, its first press may have been to close a dialog.
+  if keys == "escape" and event.repeat { return }
+  if keys.parse_digits(10) is some(number) {
     if session.is_pad_open {
       session.write(Digit(number))
       pad.focus_chosen()

@@ -27,6 +27,11 @@ var press: Press? = none
 // A piece sets this as a press bubbles up from it to the stage.
 var pressed_piece: Int? = none
 
+// The piece that the browser may give the focus to unasked. It gives it back to the one that last
+// had it, when the window returns or a dialog closes. It also gives it to the one that gets a
+// mousedown, which after a finger's tap can be any that's near.
+var expected_focus: Int? = none
+
 live layout = Layout(session.board, @is_upright)
 
 // A winning display hides the pencil, from a screen reader too.
@@ -123,8 +128,18 @@ fn tap_stage(place: Vector) {
 fn interrupt() {
   @pointers = gestures.Pointers()
   @press = none
-  play(game => game.cancel_drag())
+  if session.game.is_dragging() { play(game => game.cancel_drag()) }
 }
+
+// The focus selects a piece only when the player has moved it there, as with Tab. During a press,
+// selecting is up to the tap or the drag.
+fn take_focus(piece: Int) {
+  if @expected_focus != piece and @press is none { play(game => game.select(piece)) }
+  @expected_focus = piece
+}
+
+// Wherever the focus goes next is the player's choice, even if it's where it last was.
+pub fn hear_tab_key() { @expected_focus = none }
 
 pub view Stage() {
   <div class="stage-area">
@@ -187,16 +202,7 @@ view Tray() {
   }
 }
 
-// Tab selects each piece in turn. A press gives one the focus too, but there selecting is up to the
-// tap or the drag.
 view Pieces() {
-  // After a finger lifts, the browser sends a mousedown to some piece nearby, and focuses that.
-  var moused: Int? = none
-
-  fn take_focus(piece: Int) {
-    if @moused.take() != piece and @press is none { play(game => game.select(piece)) }
-  }
-
   live landing = if session.game.is_dragging() { session.game.landing() } else { none }
 
   if session.game.selected is some(piece) and @landing is some(spot) {
@@ -214,8 +220,7 @@ view Pieces() {
       tabindex="0"
       aria-label={describe_piece(session.game, piece)}
       on.pointerdown={@pressed_piece = piece}
-      on.mousedown={@moused = piece}
-      on.blur={if @moused == piece { @moused = none }}
+      on.mousedown={@expected_focus = piece}
       on.focus={take_focus(piece)}
       on.keydown.enter={session.step_or_select(piece)}
       on.keydown.space.prevent={session.step_or_select(piece)}
