@@ -1,5 +1,7 @@
+import random
 import test_tabs { BrowserTab, css, open_tab }
-import ./page_helpers { Silence, piece, press_keys, remark }
+import ./game/rounds
+import ./page_helpers { Silence, marked, piece, press_keys, remark }
 import ./sound { Speaker }
 
 with test_tabs, Speaker = Silence {}
@@ -40,4 +42,60 @@ test "a screen reader is told which piece a hint moved, and that it alone is sel
 test "a screen reader reads each sign between the numbers that it joins" {
   expect display_as_read(open_tab("/")) == "1+2=3"
   expect display_as_read(open_tab("/?round=14")) == "12−34=56"
+}
+
+test "in every round of the show, the display and the pad are read in their written order" {
+  set_time_limit(120s)
+  tab = open_tab("/")
+  for number in 1..=rounds.show_length {
+    var written = "", count = 0
+    for char in rounds.question_of(number).blanks().chars {
+      if char == '?' { count += 1 }
+      if char != ' ' {
+        written.add(if char == '?' { "{count}" } else { "{char}" })
+      }
+    }
+
+    tab.visit("/?round={number}")
+    tab.press("p")
+    expect display_as_read(tab) == written
+    expect tab.count(css(".positions [aria-hidden]")) == 0
+    expect tab.texts(css(".positions span")) == tab.texts(css(".sign"))
+  }
+}
+
+fn placed(tab: BrowserTab, number: Int) -> Bool { tab.count(css("#piece-{number}.placed")) == 1 }
+
+const deeds: List<Text> = [
+  "h", "h", "h", "h", "1 right", "2 r right", "3 f", "tab", "escape", "ctrl+z", "c", "p 9 9 p",
+]
+
+test "whatever came before, a screen reader is told of the marked piece, and the one a hint moved" {
+  set_time_limit(240s)
+  tab = open_tab("/?round=2")
+  var rng = random.new(1), put_on = 0, taken_off = 0, wins = 0, unmoved = 0
+  for _ in 0..120 {
+    deed = deeds[rng.below(deeds.size)]
+    if deed == "h" and tab.is_disabled("Hint") { continue }
+    before = [1, 2, 3].map(number => placed(tab, number))
+    press_keys(tab, deed)
+    expect pressed(tab) == [1, 2, 3].map(number => "{marked(tab) == [number]}")
+    moved = [1, 2, 3].first_where(number => placed(tab, number) != before[number - 1])
+    if deed != "h" {
+      expect announced(tab) == ""
+        or (moved is none and announced(tab).contains("piece {marked(tab)[0]}"))
+    } else if moved is some(number) and placed(tab, number) {
+      expect announced(tab) == "The hint placed piece {number}, which is selected."
+      put_on += 1
+      wins += tab.count(css(".won"))
+    } else if moved is some(number) {
+      expect announced(tab) == "The hint took off piece {number}, which is selected."
+      taken_off += 1
+    } else {
+      expect announced(tab) == ""
+      unmoved += 1
+    }
+  }
+
+  expect put_on > 0 and taken_off > 0 and wins > 0 and unmoved > 0
 }
