@@ -24,6 +24,8 @@ It's written in Stet, whose pages are experimental, and it has been tried only i
 
 The selected piece is always marked, and it's the only one that these keys move. On a winning display its mark is a blue band, and the wires stay gold. On any piece, Enter and Space do what → does. If none is selected, they select the one that has the focus, and move nothing. On a button or a link, they're the browser's own.
 
+To a screen reader, the selected piece is the one whose button is pressed, and a hint that moves a piece says which, as in "The hint placed piece 1, which is selected." The digits and signs come in their written order, on the display and on the pad.
+
 A piece becomes selected only when you choose it or a hint moves it. Coming back to the tab or the window, or closing a dialog, selects nothing, lets go of nothing and leaves the host's line as it was. Leaving does give up a drag, and another tab's move in the same round is followed, with no piece selected.
 
 A tap acts on one piece at most. In a loose piece's ring it's that piece's, and in the tray it goes by the cell. **Near misses have one rule,** for a mouse and a finger, whatever is selected and whether or not the pad is open: a tap within three tenths of a bar of a wire's center line is on that wire, or on the nearest if there are several. Any other tap selects no piece. A finger can start a drag from farther off, as far as the browser allows.

@@ -26,6 +26,7 @@ view Page() {
     <TopBar/>
     <Stage/>
     <p class="remark tone-{session.remark.tone.name}" role="status">{session.remark.text}</p>
+    <p class="sr-only" role="status">{session.remark.unseen}</p>
     <Controls/>
     <ConfirmDialog/>
   </main>

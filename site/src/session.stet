@@ -142,9 +142,13 @@ pub fn give_hint() {
   this_round = @round
   @saved.change(it => it.note_hint(this_round, hint.toward))
   play(game => game.follow(hint.advice))
-  if not @is_won {
-    @aside = host.on_hint(hint.advice, wanted != @round.answers, was_on_course)
+  said = if @is_won {
+    host.remark(@game)
+  } else {
+    host.on_hint(hint.advice, wanted != @round.answers, was_on_course)
   }
+
+  @aside = Remark { ..said, unseen: host.describe_hint(@game, hint.advice) }
 }
 
 pub fn step(is_forward: Bool) {

@@ -6,7 +6,9 @@ import ../rules/hints { Advice }
 import ./game { Game }
 
 pub type Tone = calm | warning | cheer
-pub data Remark { text: Text, tone: Tone = :calm }
+
+// `unseen` is for a screen reader alone, and says what the others can see on the display.
+pub data Remark { text: Text, tone: Tone = :calm, unseen: Text = "" }
 
 pub const no_room = warning("It doesn’t fit anywhere this way round. Turn it or flip it.")
 
@@ -102,6 +104,16 @@ fn describe_place(game: Game, piece: Int) -> Text {
 fn describe_bar(point: Point) -> Text {
   (position, bar) = bar_at(point)
   "digit {position + 1} {bar.name.replace("_", " ")}"
+}
+
+// What a screen reader is told of the piece that a hint has just moved, if there is one.
+pub fn describe_hint(game: Game, followed: Advice) -> Text {
+  piece = game.selected else return ""
+  match followed {
+    :place(_, _) => "The hint placed piece {piece + 1}, which is selected."
+    :take_off(_) => "The hint took off piece {piece + 1}, which is selected."
+    :rub_out(_) => ""
+  }
 }
 
 // What a screen reader is told of a pencilled digit.

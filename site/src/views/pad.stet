@@ -17,7 +17,7 @@ pub view Pad(chosen: Position) {
     <div class="positions" role="group" aria-label="Positions">
       for index, width in @question.widths key index {
         if index > 0 {
-          <span aria-hidden="true">{@question.sign_before(index)}</span>
+          <span>{@question.sign_before(index)}</span>
         }
         for position in @question.start(index)..@question.start(index) + width {
           <PositionButton position={position} is_chosen={position == chosen}/>

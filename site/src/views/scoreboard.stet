@@ -21,15 +21,26 @@ const cross_path = "M-14 -14L114 214M114 -14L-14 214"
 
 // `chosen` is the pad's position, or none while it's closed.
 pub view Scoreboard(board: Board, pencil: Pencil, chosen: Position?, layout: Layout) {
+  live question = board.question
+
   <Cabinet layout={layout}/>
+
+  // A screen reader goes by this order, so each sign comes between the numbers that it joins.
   <g transform="translate({layout.origin.x} {layout.origin.y})">
-    <Windows question={board.question}/>
-    for position in 0..board.question.digit_count() {
-      <Place board={board} pencil={pencil} position={position} columns={layout.candidate_columns}/>
+    for index, width in @question.widths key index {
+      <NumberWindow question={@question} index={index}/>
+      for position in @question.start(index)..@question.start(index) + width {
+        <Place
+          board={board}
+          pencil={pencil}
+          position={position}
+          columns={layout.candidate_columns}
+        />
+      }
     }
   </g>
   if chosen is not none {
-    for position in 0..board.question.digit_count() {
+    for position in 0..@question.digit_count() {
       box = layout.chooser(position)
       <rect
         class="chooser"
@@ -88,21 +99,20 @@ fn bulbs(width: F64, height: F64) -> List<Vector> {
 
 fn left_of(position: Int) -> F64 { F64(position * digit_pitch) * half_bar }
 
-// The digits of one number share a window, and the signs stand between the windows.
-view Windows(question: Question) {
-  for index, width in question.widths key index {
-    left = left_of(question.start(index))
-    <rect
-      class="window"
-      x={left - window_margin}
-      y={-window_margin}
-      width={F64(2 * width - 1) * bar_length + 2.0 * window_margin}
-      height={2.0 * bar_length + 2.0 * window_margin}
-      rx="16"
-    />
-    if index > 0 {
-      <text class="sign" x={left - half_bar} y={bar_length}>{question.sign_before(index)}</text>
-    }
+// The digits of one number share a window, and a sign stands before each window but the first.
+view NumberWindow(question: Question, index: Int) {
+  live left = left_of(question.start(index))
+
+  <rect
+    class="window"
+    x={@left - window_margin}
+    y={-window_margin}
+    width={F64(2 * question.widths[index] - 1) * bar_length + 2.0 * window_margin}
+    height={2.0 * bar_length + 2.0 * window_margin}
+    rx="16"
+  />
+  if index > 0 {
+    <text class="sign" x={@left - half_bar} y={bar_length}>{question.sign_before(index)}</text>
   }
 }
 

@@ -219,6 +219,7 @@ view Pieces() {
       role="button"
       tabindex="0"
       aria-label={describe_piece(session.game, piece)}
+      aria-pressed={session.game.selected == piece}
       on.pointerdown={@pressed_piece = piece}
       on.mousedown={@expected_focus = piece}
       on.focus={take_focus(piece)}
