@@ -93,6 +93,9 @@
   touch-action: manipulation;
 }
 
+/* The look exempts a pressed button from forced colors, which would leave it with those above. */
+.studio button[aria-pressed] { forced-color-adjust: auto; }
+
 .studio button:not(.primary):enabled:hover { background: #ffffff26; }
 
 .controls kbd { border-color: #ffffff24; background: none; color: var(--lilac); }
