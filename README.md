@@ -89,6 +89,17 @@ It makes no sound, and it lasts through a reload. Another tab on that round star
 
 Progress that an earlier version saved has all of its answers face up until you start their round over. A tab that's still running an earlier version doesn't know of starting over, so if it saves, every answer that was ever found is face up again. No star is lost by that.
 
+## Text sizes and window sizes
+
+With the browser's text at 16, 20 or 24 pixels, and in each window below, every button can be seen whole and pressed, and no words lie over others. That goes for a fresh round, the pad, a win and the dialogs. All of the words grow with the text size, but the display is a drawing, and goes by the room that's left.
+
+| Window, in pixels | Scrolling |
+|-|-|
+| 320 × 454, 320 × 568, 360 × 560, 360 × 640, 390 × 664, 412 × 780, 500 × 500, 540 × 521, 568 × 320, 640 × 400, 667 × 331, 730 × 540, 740 × 360, 768 × 1024, 844 × 340, 1110 × 700 and 1366 × 650 | None with text of 16 pixels, but for a long dialog |
+| Those with larger text, and 280 × 653, 420 × 340, 480 × 320, 900 × 700 and 1024 × 650 | Up and down, where there's no room |
+
+Larger text and smaller windows than these aren't promised.
+
 ## The rules
 
 1. Pieces are rigid. They turn and flip, and never bend.

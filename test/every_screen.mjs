@@ -37,6 +37,7 @@ function wordSizes() {
 }
 
 const pageScrolls = () => document.documentElement.scrollHeight > innerHeight;
+const hasAnswersButton = () => document.querySelector(".answers button") !== null;
 const displayBox = () => JSON.stringify(document.querySelector(".frame").getBoundingClientRect());
 
 export function checkEveryScreen(rounds, sizes = windowSizes) {
@@ -57,6 +58,13 @@ export function checkEveryScreen(rounds, sizes = windowSizes) {
             // A heading needn't grow in full proportion.
             for (const [words, pixels] of Object.entries(await tab.run(wordSizes))) {
               if (pixels < usual[words] * (1 + 0.7 * (textSize / 16 - 1))) faults.push(`${words} has hardly grown`);
+            }
+
+            if (name === "a second win" && await tab.run(hasAnswersButton)) {
+              await tab.click(".answers button");
+              faults.push(...await tab.run(layoutFaults));
+              await tab.press("Escape");
+              await tab.run(() => scrollTo(0, 0));
             }
 
             const display = await tab.run(displayBox);

@@ -1,12 +1,14 @@
 /* The answers that have been found, and the panel that greets a new one. */
 
-/* If the face-down answers don't fit, they wrap out of sight together. */
+/* The row never grows, since that would move the display. If the face-down answers don't fit, they
+   wrap out of sight together. */
 .answers {
   position: relative;
   display: flex;
   flex-wrap: wrap;
   justify-content: safe center;
   gap: 0 6px;
+  height: 1.875rem;
   margin-top: 4px;
   overflow: clip;
   font-size: 0.85rem;
@@ -64,10 +66,15 @@
 
 .answers [role=dialog] { border: 2px solid #e0a23c; background: #1b1138; }
 
+/* The look makes this as wide as a narrow window, without allowing for the page's scroll bar. */
+@media (width < 21em) {
+  .answers [role=dialog] { min-width: 0; max-width: 100%; }
+}
+
 /* In a low window the stage is narrow, so this takes all the width that's beside it too. */
 .over-tray {
   position: absolute;
-  inset: auto calc(50% - 50cqw) 0;
+  inset: auto calc(50% - 50cqw) calc(-1 * var(--past-tray));
   display: grid;
   place-items: center;
   container-type: size;
@@ -83,7 +90,7 @@
   animation: rise 0.5s 0.25s backwards;
 }
 
-.applause p { margin: 0; font-size: clamp(0.85rem, 3.6cqw, 1rem); }
+.applause p { margin: 0; font-size: clamp(0.85rem, 3.6cqw + var(--extra), 1rem); }
 
 .applause > div {
   display: flex;
@@ -104,6 +111,7 @@
 
 .star-list {
   display: flex;
+  max-width: 100cqw;
   margin: 0;
   padding: 0;
   color: var(--lilac);
@@ -114,9 +122,9 @@
 .star-list li {
   display: grid;
   justify-items: center;
+  align-content: start;
   width: 6.4em;
   margin: 0;
-  white-space: nowrap;
 }
 
 .star-list li.earned { color: var(--gold); }

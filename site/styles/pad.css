@@ -3,7 +3,7 @@
 
 .under-display {
   position: absolute;
-  inset: auto calc(50% - 50cqw) calc(50% - 50cqh);
+  inset: auto calc(50% - 50cqw) calc(50% - 50cqh - var(--past-tray) / 2);
   container-type: size;
 }
 
@@ -23,8 +23,8 @@
   display: grid;
   grid-template: "positions tally" 4fr "keys keys" 5fr / minmax(0, 1fr) auto;
   gap: var(--gap) 10px;
-  max-width: 680px;
-  height: min(100%, 140px);
+  max-width: 42.5rem;
+  height: min(100%, 8.75rem);
   margin-inline: auto;
   padding-top: clamp(2px, 10cqh - 5px, 16px);
 }
@@ -35,7 +35,7 @@
   min-height: 0;
   padding: 0;
   border-radius: 8px;
-  font-size: clamp(1rem, 18cqh, 1.35rem);
+  font-size: clamp(1rem, 18cqh + var(--extra), 1.35rem);
   font-weight: 700;
   line-height: 1;
   outline-offset: -1px;
@@ -50,7 +50,7 @@
 }
 
 .studio .pad .positions button {
-  flex: 0 1 52px;
+  flex: 0 1 3.25rem;
   border: 1px dashed #8f7fc7;
   background: #0b0719;
 }
@@ -64,7 +64,7 @@
   align-content: center;
   justify-items: end;
   margin: 0;
-  font-size: clamp(0.75rem, 14cqh, 1rem);
+  font-size: clamp(0.75rem, 14cqh + var(--extra), 1rem);
   line-height: clamp(1.05em, 18cqh, 1.35em);
   white-space: nowrap;
 
@@ -81,7 +81,7 @@
 }
 
 /* On a narrow pad the tally gets a row of its own. */
-@container (max-width: 400px) or ((max-width: 560px) and (min-height: 130px)) {
+@container (max-width: 25rem) or ((max-width: 35rem) and (min-height: 130px)) {
   .pad {
     --gap: 3px;
     grid-template: "tally" auto "positions" 4fr "keys" 5fr / minmax(0, 1fr);
@@ -91,19 +91,23 @@
 
   .pad-tally {
     display: flex;
+    flex-wrap: wrap;
     justify-content: space-between;
     width: auto;
-    font-size: clamp(0.75rem, 4cqw, 1rem);
+    font-size: clamp(0.75rem, 4cqw + var(--extra), 1rem);
     line-height: 1.3;
   }
+
+  /* The first takes a whole line exactly when the longest two wouldn't fit, whatever they say now. */
+  .pad-tally span:first-child { flex-basis: calc((22em - 100%) * 1000); }
 }
 
 /* With the height for it, the digits take two rows. */
-@container (max-width: 560px) and (min-height: 145px) {
+@container (max-width: 35rem) and (min-height: 145px) {
   .pad {
     --gap: clamp(3px, 2.5cqh, 8px);
     grid-template-rows: auto 1fr 2fr;
-    height: min(100%, 230px);
+    height: min(100%, 14.375rem);
   }
 
   .digit-keys { grid-template-columns: repeat(5, 1fr); }

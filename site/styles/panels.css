@@ -1,7 +1,7 @@
 /* The dialogs. */
 
 dialog.panel {
-  width: min(720px, 100vw - 20px);
+  width: min(45rem, 100% - 20px);
   max-width: none;
 }
 
@@ -20,7 +20,7 @@ dialog.panel::backdrop, dialog.confirm::backdrop { background: #07031299; }
 }
 
 .panel-top h2 { margin: 0; font-size: 1.5rem; }
-.panel-top button { width: 44px; }
+.panel-top button { flex: none; width: 44px; }
 
 .panel h3 {
   margin: 18px 0 8px;
@@ -34,19 +34,20 @@ dialog.panel::backdrop, dialog.confirm::backdrop { background: #07031299; }
 
 .start-over {
   display: flex;
+  flex-wrap: wrap;
   align-items: center;
   justify-content: space-between;
   gap: 8px;
   margin-top: 8px;
 }
 
-.start-over p { margin: 0; }
+.start-over p { flex: 1; margin: 0; }
 .start-over button { flex: none; }
 .studio .confirm-buttons button.danger { border-color: #ffa3b5; color: #ffa3b5; }
 
 .tiles {
   display: grid;
-  grid-template-columns: repeat(auto-fill, minmax(min(118px, 30%), 1fr));
+  grid-template-columns: repeat(auto-fill, minmax(clamp(4.5rem, 30%, 7.375rem), 1fr));
   gap: 8px;
 }
 
@@ -81,7 +82,7 @@ dialog.panel::backdrop, dialog.confirm::backdrop { background: #07031299; }
   margin-top: 10px;
 }
 
-.with-figure ul { flex: 1 1 260px; }
+.with-figure ul { flex: 1 1 16.25rem; }
 .with-figure .figure { width: 180px; }
 
 .figure {
@@ -96,9 +97,14 @@ dialog.panel::backdrop, dialog.confirm::backdrop { background: #07031299; }
 
 .help dl.shortcuts {
   display: grid;
-  grid-template-columns: repeat(auto-fit, minmax(250px, 1fr));
+  grid-template-columns: repeat(auto-fit, minmax(min(15.625rem, 100%), 1fr));
   column-gap: 28px;
   margin-top: 10px;
 }
 
 .help kbd { color: var(--cream); }
+
+@media (width < 20em) {
+  dialog.panel, dialog.confirm { padding: 12px; }
+  .help dl.shortcuts > div { flex-wrap: wrap; }
+}

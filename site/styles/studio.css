@@ -1,4 +1,7 @@
-/* The room, and the frame of the page. It's always dark, so that the wires can glow. */
+/* The room, and the frame of the page. It's always dark, so that the wires can glow.
+
+   In all of the styles, a query that sets the size of words is in pixels, so that larger text never
+   gets a smaller style. One that rearranges things to make room for words is in ems. */
 
 :root {
   --night: #140b2b;
@@ -7,15 +10,21 @@
   --lilac: #bfb2e6;
   --radius: 12px;
   --font-heading: ui-rounded, "Avenir Next", "Trebuchet MS", system-ui, sans-serif;
+
+  /* How much larger than usual the browser's text is. Words that grow with the window add this. */
+  --extra: max(0px, 1rem - 16px);
+
+  /* `clamp(a, var(--if-larger), b)` is `a` with the usual text, and `b` with any that's larger. */
+  --if-larger: calc(1000 * var(--extra));
   background: var(--night);
 }
 
+/* This fills the window, and is taller only when there's no room in that. */
 .studio {
-  display: flex;
-  flex-direction: column;
+  display: grid;
+  grid-template: auto 1fr auto auto / minmax(0, 1fr);
   gap: clamp(6px, 1.4vh, 16px);
-  height: 100dvh;
-  min-height: 320px;
+  min-height: 100dvh;
   padding: 10px clamp(8px, 2vw, 28px) 14px;
   overflow: clip;
   color: var(--cream);
@@ -28,18 +37,38 @@
     var(--night);
 }
 
-/* The stage is as large as will fit, and keeps the shape of its drawing. */
+/* The stage is as large as will fit, and keeps the shape of its drawing. `--cabinet` is the
+   display's share of its height.
+
+   The pad and the applause lie over the tray, so `--room` is always kept for them under the display.
+   With the usual text they shrink to `--tight` before the page scrolls. With larger text they get
+   `--ample`, which holds all of their words. */
 .stage-area {
+  --tight: 3.5rem;
+  --ample: calc(3rem + 136px);
+  --room: clamp(var(--tight), var(--if-larger), var(--ample));
+  --least-display: min(6rem + 10 * var(--extra), min(90vw / var(--aspect), 90svh) * var(--cabinet));
   display: grid;
-  flex: 1;
   place-items: center;
-  min-height: 0;
+  min-height: calc(var(--least-display) + var(--room));
   container-type: size;
 }
 
 .stage {
+  --height: min(min(100cqw, 1500px) / var(--aspect), 100cqh, (100cqh - var(--room)) / var(--cabinet));
+  --past-tray: max(0px, var(--room) - var(--height) * (1 - var(--cabinet)));
   position: relative;
-  width: min(100cqw, 100cqh * var(--aspect), 1500px);
+  width: calc(var(--height) * var(--aspect));
+  margin-bottom: var(--past-tray);
+}
+
+/* The narrower the stage, the more rows their words and buttons take. */
+@media (width < 29em) {
+  .stage-area { --tight: 6rem; --ample: calc(4.5rem + 136px); }
+}
+
+@media (width < 20em) {
+  .stage-area { --tight: var(--ample); --ample: calc(5.5rem + 180px); }
 }
 
 .stage > svg {
@@ -75,11 +104,12 @@
 
 .controls, .controls > div {
   display: flex;
+  flex-wrap: wrap;
   justify-content: center;
   gap: 6px;
 }
 
-.controls { gap: 24px; white-space: nowrap; }
+.controls { gap: 6px 24px; white-space: nowrap; }
 
 /* The pad's buttons stand in for the piece's here, and the others mustn't shift when they do. */
 .controls > div:first-child { min-width: 20em; }
@@ -100,27 +130,30 @@
 
 .controls kbd { border-color: #ffffff24; background: none; color: var(--lilac); }
 
-@media (hover: none), (max-width: 960px), (max-height: 520px) {
+@media (hover: none), (max-width: 60em), (max-height: 520px) {
   .controls kbd { display: none; }
 }
 
-@media (max-width: 860px) {
-  .controls { gap: 12px; }
+@media (max-width: 53.75em) {
+  .controls { column-gap: 12px; }
   .controls > div:first-child { min-width: 17.5em; }
   .controls button { gap: 4px; padding-inline: 8px; }
 }
 
+@media (max-width: 45em) {
+  .remark { min-height: 2.6em; }
+}
+
 @media (max-width: 720px), (max-height: 520px) and (orientation: landscape) {
-  .remark { min-height: 2.6em; font-size: 0.95rem; }
-  .controls { gap: 4px; }
+  .remark { font-size: 0.95rem; }
+  .controls { display: grid; grid-template-columns: repeat(8, 1fr); gap: 4px; }
   .controls > div { display: contents; }
 
   .controls button {
-    flex: 1;
     flex-direction: column;
     gap: 2px;
     min-width: 0;
-    height: 54px;
+    height: calc(1.5rem + 30px);
     padding: 0;
     font-size: 0.7rem;
     line-height: 1.1;
@@ -130,11 +163,19 @@
   .controls svg { width: 20px; height: 20px; }
 }
 
+@media (width < 20em) {
+  .remark { min-height: 4em; }
+  .controls { grid-template-columns: repeat(4, 1fr); }
+}
+
+@media (width < 14em) {
+  .remark { min-height: 5.3em; }
+}
+
 /* A phone on its side has no height to spare, so the buttons go beside the stage. */
-@media (max-height: 520px) and (orientation: landscape) {
+@media (max-height: 520px) and (orientation: landscape) and (min-width: 29em) {
   .studio {
-    display: grid;
-    grid-template: "top top" auto "stage controls" 1fr "remark controls" auto / 1fr 120px;
+    grid-template: "top top" auto "stage controls" 1fr "remark controls" auto / minmax(0, 1fr) 7.5rem;
     gap: 2px 10px;
     padding-block: 4px;
   }
@@ -142,13 +183,21 @@
   .studio > .top-bar { grid-area: top; }
   .stage-area { grid-area: stage; }
 
-  /* The longest line has to fit in one row, or the stage would jump. */
-  .remark { grid-area: remark; min-height: 1.3em; font-size: clamp(0.7rem, 2.05vw, 0.85rem); }
+  /* The longest line has to fit in these rows, or the stage would jump. */
+  .remark {
+    grid-area: remark;
+    min-height: clamp(1.3em, var(--if-larger), 2.7em);
+    font-size: clamp(0.7rem, 2.05vw + var(--extra), 0.85rem);
+  }
 
   .controls {
-    display: grid;
     grid-area: controls;
     grid-template-columns: 1fr 1fr;
     align-content: center;
+  }
+
+  @media (width < 35.5em) {
+    .stage-area { --tight: 6rem; --ample: calc(4.5rem + 136px); }
+    .remark { min-height: 2.7em; }
   }
 }

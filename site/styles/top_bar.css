@@ -2,7 +2,7 @@
 
 .top-bar {
   display: grid;
-  grid-template: "logo question buttons" / 1fr minmax(0, auto) 1fr;
+  grid-template: "logo question buttons" / 1fr minmax(0, auto) minmax(max-content, 1fr);
   align-items: center;
   gap: 4px 16px;
 }
@@ -35,12 +35,13 @@
 
 .demand {
   margin: 0;
-  font-size: clamp(1.05rem, min(4.8vw, 4vh), 2rem);
+  font-size: clamp(1.05rem, min(4.8vw, 4vh) + 1.5 * var(--extra), 2rem);
   text-align: center;
 }
 
 .top-buttons {
   display: flex;
+  flex-wrap: wrap;
   grid-area: buttons;
   justify-content: end;
   gap: 6px;
@@ -50,19 +51,28 @@
 .top-buttons .icon { width: 44px; }
 .round-button { font-weight: 700; }
 
-@media (max-width: 1100px) and (min-height: 560px),
-  (max-width: 720px) and ((orientation: portrait) or (min-height: 440px)) {
-  .top-bar { grid-template: "logo buttons" "question question" / 1fr auto; gap: 10px 6px; }
+@media (max-width: 68.75em) and (min-height: 560px),
+  (max-width: 45em) and ((orientation: portrait) or (min-height: 440px)),
+  (width < 35em) {
+  .top-bar { display: flex; flex-wrap: wrap; gap: 10px 6px; }
+  .top-buttons { margin-left: auto; }
+  .question { order: 1; width: 100%; }
 }
 
 @media (max-width: 480px), (max-height: 520px) {
   .logo { font-size: 1.25rem; }
-  .top-buttons { gap: 4px; }
-  .round-button .stars { display: none; }
 }
 
 @media (max-width: 359px) {
   .logo { font-size: 1rem; }
+}
+
+@media (max-width: 30em), (max-height: 520px) {
+  .top-buttons { gap: 4px; }
+  .round-button .stars { display: none; }
+}
+
+@media (width < 22.5em) {
   .round-button > svg { display: none; }
   .studio .round-button { padding-inline: 8px; }
 }

@@ -10,9 +10,6 @@ import ./stars { StarList }
 live found = session.record.face_up()
 live left_count = session.record.unfound(session.round).size
 
-// In pixels. The row never grows, since that would move the display.
-const row_height = 30
-
 // Those that haven't been found are shown face down, if there's room. When there's none for those
 // that have, the count becomes a button that lists them.
 pub view Answers() {
@@ -22,10 +19,11 @@ pub view Answers() {
 
   // The list keeps its place while it's hidden, so this also hears when it fits again.
   fn watch(list: HTMLElement) {
-    ResizeObserver(_ => @is_wrapping = list.offset_height > row_height).observe(list)
+    row = list.parent_element else panic("the list is in its row")
+    ResizeObserver(_ => @is_wrapping = list.offset_height > row.client_height).observe(list)
   }
 
-  <div class="answers" class.crowded={@is_crowded} style.height="{row_height}px">
+  <div class="answers" class.crowded={@is_crowded}>
     <div class="so-far">
       <p class="count">{@count}</p>
       if not @found.is_empty() { <FoundList on.mount={watch(element)}/> }

@@ -142,8 +142,12 @@ fn take_focus(piece: Int) {
 pub fn hear_tab_key() { @expected_focus = none }
 
 pub view Stage() {
-  <div class="stage-area">
-    <div class="stage" style.--aspect={@layout.width / @layout.height()}>
+  <div
+    class="stage-area"
+    style.--aspect={@layout.width / @layout.height()}
+    style.--cabinet={@layout.cabinet_height / @layout.height()}
+  >
+    <div class="stage">
       <svg
         id="stage"
         class.won={session.is_won}
