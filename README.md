@@ -96,7 +96,7 @@ With the browser's text at 16, 20 or 24 pixels, and in each window below, every 
 | Window, in pixels | Scrolling |
 |-|-|
 | 320 × 454, 320 × 568, 360 × 560, 360 × 640, 390 × 664, 412 × 780, 500 × 500, 540 × 521, 568 × 320, 640 × 400, 667 × 331, 730 × 540, 740 × 360, 768 × 1024, 844 × 340, 1110 × 700 and 1366 × 650 | None with text of 16 pixels, but for a long dialog |
-| Those with larger text, and 280 × 653, 420 × 340, 480 × 320, 900 × 700 and 1024 × 650 | Up and down, where there's no room |
+| Those with larger text, and 280 × 653, 420 × 340, 480 × 320, 900 × 700 and 1024 × 650 | Up and down, where there's no room. A finger scrolls from anywhere but on or near a piece |
 
 Larger text and smaller windows than these aren't promised.
 

@@ -53,7 +53,7 @@ test "the tap that turns a loose piece into place leaves it selected" {
   for label in "Hint Hint Turn Turn Turn".words() { tab.tap(label) }
   expect placed(tab) == [2]
   tap_at(tab, middle(tab, ".handle"))
-  expect placed(tab) == [2, 4] and marked(tab) == [4]
+  expect placed(tab) == [2, 4] and marked(tab) == [4] and tab.is_focused(piece(4))
   tab.tap("Put back")
   expect placed(tab) == [2]
 }

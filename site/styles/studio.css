@@ -17,6 +17,9 @@
   /* `clamp(a, var(--if-larger), b)` is `a` with the usual text, and `b` with any that's larger. */
   --if-larger: calc(1000 * var(--extra));
   background: var(--night);
+
+  /* A drag that misses its piece mustn't pull the page down to reload it. */
+  overscroll-behavior-y: none;
 }
 
 /* This fills the window, and is taller only when there's no room in that. */
@@ -75,7 +78,7 @@
   display: block;
   width: 100%;
   overflow: visible;
-  touch-action: none;
+  touch-action: pan-y;
   user-select: none;
   -webkit-user-select: none;
   -webkit-tap-highlight-color: transparent;

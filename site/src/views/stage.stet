@@ -96,6 +96,9 @@ fn tapped_piece(event: PointerEvent, grabbed: Int?) -> Int? {
   near.first_where(piece => not session.is_pad_open or session.board.spots[piece] is not none)
 }
 
+// A finger on a piece drags it, and anywhere else it may scroll the page.
+fn is_holding_piece() -> Bool { @press?.grabbed is not none }
+
 fn follow_pointer(event: PointerEvent) {
   if @pointers.move(event) is none { return }
   if @press.take() is some(start) and start.grabbed is some(piece) {
@@ -112,7 +115,12 @@ fn end_press(event: PointerEvent) {
   is_tap = @pointers.lift(event)
   if @pointers.count() > 0 { return }
   match @press.take() {
-    some(Press { tapped: some(piece), .. }) if is_tap => play(game => game.tap_piece(piece))
+    some(Press { tapped: some(piece), .. }) if is_tap => {
+      play(game => game.tap_piece(piece))
+
+      // A touch that's kept from scrolling doesn't move the focus by itself.
+      if event.touch { Window.focus("piece-{piece + 1}") }
+    }
     some(tap) if is_tap => tap_stage(tap.place)
     else => play(game => game.drop())
   }
@@ -157,6 +165,7 @@ pub view Stage() {
         role="group"
         aria-label="The display and its pieces"
         on.pointerdown={begin_press(event)}
+        on.touchstart={if is_holding_piece() { event.prevent_default() }}
         on.pointermove={follow_pointer(event)}
         on.pointerup={end_press(event)}
         on.pointercancel={interrupt()}

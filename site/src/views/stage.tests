@@ -1,7 +1,7 @@
 import test_tabs { BrowserTab, css, open_blank_tab, open_tab, role, wait }
 import ../page_helpers {
-  anything, candidates, click_here, drag_on, marked, point_in_tray, point_on_display, press_keys,
-  remark,
+  anything, candidates, chosen, click_here, drag_on, marked, point_in_tray, point_on_display,
+  press_keys, remark,
 }
 
 with test_tabs
@@ -129,4 +129,30 @@ test "nothing that's done at random breaks the page" {
   set_time_limit(120s)
   tab = open_tab("/")
   tab.run_random_steps(50)
+}
+
+test "where the page scrolls, a finger scrolls it from the display, and still drags a piece" {
+  set_time_limit(120s)
+  tab = open_blank_tab()
+  tab.add_touch_screen()
+  tab.set_reduced_motion(true)
+  tab.resize(420, 340)
+  tab.visit("/")
+  press_keys(tab, "1 r")
+  top = tab.bounding_box(css(".studio")).y
+
+  // The first drag leaves the piece loose, so the second is by its ring, which goes as it starts.
+  for (from_x, from_y, to_x, to_y) in [(270.0, 626.0, 500.0, 330.0), (500.0, 220.0, 500.0, 100.0)] {
+    tab.finger_down(css("#stage"), from_x, from_y)
+    tab.finger_move(css("#stage"), to_x, to_y)
+    expect tab.count(css("#piece-1.dragged")) == 1 and tab.bounding_box(css(".studio")).y == top
+    tab.finger_up()
+    expect tab.count(css("#piece-1.loose")) == 1
+  }
+
+  tab.press("p")
+  tab.finger_down(css("#stage"), 800.0, 400.0)
+  tab.finger_move(css("#stage"), 800.0, 0.0)
+  tab.finger_up()
+  expect tab.bounding_box(css(".studio")).y < top - 30.0 and chosen(tab) == 1
 }
