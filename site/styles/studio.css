@@ -66,6 +66,10 @@
 }
 
 /* The narrower the stage, the more rows their words and buttons take. */
+@media (min-width: 64em) {
+  .stage-area { --ample: calc(4.5rem + 34px); }
+}
+
 @media (width < 29em) {
   .stage-area { --tight: 6rem; --ample: calc(4.5rem + 136px); }
 }
