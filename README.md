@@ -8,6 +8,7 @@ It's written in Stet, whose pages are experimental, and it has been tried only i
 
     stet run --watch    # serves it at http://127.0.0.1:8080
     stet test           # runs the tests, some of which need Chromium
+    stet test --scripts # also tries other text sizes and forced colors, in Chromium
     stet prove          # proves the claims
     stet release        # writes the site to site/dist
 
@@ -100,6 +101,8 @@ With the browser's text at 16, 20 or 24 pixels, and in each window below, every 
 
 Larger text and smaller windows than these aren't promised.
 
+With forced colors, on a light theme or a dark one, the buttons take the theme's colors and have a border. Sound's icon says whether it's on.
+
 ## The rules
 
 1. Pieces are rigid. They turn and flip, and never bend.
@@ -125,7 +128,12 @@ These limits are accepted:
 
 - Damaged progress isn't salvaged, however little of it is damaged.
 - Progress that's damaged while the page is open gets no warning.
+- Saved answers that are edited by hand aren't checked.
 - Two tabs that save at the same instant can lose one change.
+- If an earlier version of the page saves, every answer that was ever found is face up again.
+- A start over that the browser won't save lasts only until a reload.
+- The next visit opens the round that was last opened in any tab.
+- The letter keys need a Latin keyboard layout.
 - The encores rely on Stet's `random` giving the same numbers, as the end of this page explains.
 
 ## What's proved
@@ -191,7 +199,10 @@ The compiler also checks two things about the page: it gets and follows hints in
 - When the pad opens and closes, and which position it fills. After every event in a page test, an open pad has to mean no selected piece and no win.
 - That the host warns of progress that can't be read, and for how long.
 - That the selected piece is the one that's marked, and that each key makes its move without selecting another first. The tests see that a mark shows, but not its color.
-- Everything on the screen: that wires are drawn on the bars that they count for, the signs, small digits and stencils, dragging, touch, keys, the stars that are shown, saving and the layout at seventeen window sizes, at each of which every found answer has to be readable and the display has to keep still. At each of them the pad and "Start over" are worked by touch too, and their buttons have to be at least 24 pixels each way. The tests check which notes are played, but not how they sound.
+- That a piece becomes selected only by the player's choice or a hint: which piece a tap is on, by finger and by mouse, and that coming back to the tab or closing a dialog changes nothing.
+- What a screen reader is told of the selection and of a hint, and the order of the digits and signs. The tests read the page's names and states, and no real screen reader has been tried.
+- The text sizes and window sizes above, and the buttons' contrast with forced colors. A page test can't change those settings, so the scripts in test/ drive Chromium themselves. They try every size in one round, and slow/text_sizes.mjs, which the gate doesn't run, tries six more. Where words wrap depends on the device's fonts.
+- Everything else on the screen: that wires are drawn on the bars that they count for, the signs, small digits and stencils, dragging, touch, keys, the stars that are shown, saving and the layout at seventeen window sizes, at each of which every found answer has to be readable and the display has to keep still. At each of them the pad and "Start over" are worked by touch too, and their buttons have to be at least 24 pixels each way. The tests check which notes are played, but not how they sound.
 
 ## The code
 
@@ -204,7 +215,7 @@ The compiler also checks two things about the page: it gets and follows hints in
 
 It uses Stet's look, icons, dialog, popover, shortcuts, extra/undo and extra/gestures. These parts were left:
 
-- extra/sortable puts rows in order, and a piece here goes to a place on a drawing. Its `dragging` helper is made for lists that scroll, and the stage doesn't.
+- extra/sortable puts rows in order, and a piece here goes to a place on a drawing. Its `dragging` helper is made for lists that scroll during a drag, and the stage doesn't.
 - The pad isn't a dialog or a sheet, since those are modal and Hint, Undo and the pieces have to stay in reach. Nor is it a popover, which is placed by its button and could cover the display.
 - widgets/tabs and widgets/list_keys handle the arrows within a control. The pad's have to work wherever the focus is, so they're shortcuts like the others.
 - Toasts would cover the tray or the buttons, so the host's one line carries every message.
