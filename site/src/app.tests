@@ -1,7 +1,7 @@
-import test_tabs { css, open_blank_tab, open_tab, wait }
+import test_tabs { css, open_tab, wait }
 import ./page_helpers {
-  anything, candidates, click_here, click_in_tray, drag_on, point_in_tray, point_on_display, remark,
-  win_first_round,
+  anything, candidates, click_here, click_in_tray, drag_on, open_by_finger, point_in_tray,
+  point_on_display, remark, win_first_round,
 }
 
 with test_tabs
@@ -81,9 +81,7 @@ test "an outline shows where a dragged piece will land" {
 }
 
 test "a touch that's interrupted leaves the piece where it was" {
-  tab = open_blank_tab()
-  tab.add_touch_screen()
-  tab.visit("/")
+  tab = open_by_finger("/")
   tab.finger_down(css("#stage"), 930.0, 626.0)
   tab.finger_move(css("#stage"), 400.0, 352.0)
   tab.finger_up()

@@ -1,7 +1,7 @@
 import random
 import test_tabs { BrowserTab, css, open_tab }
 import ./page_helpers {
-  Silence, anything, candidates, marked, piece, press_keys, remark, start_over,
+  Silence, anything, candidates, marked, open_picker, piece, press_keys, remark, start_over,
 }
 import ./sound { Speaker }
 
@@ -83,7 +83,7 @@ fn be_absent(tab: BrowserTab, absence: Absence) {
       tab.key_up("escape")
     }
     :picker => {
-      tab.click(css(".round-button"))
+      open_picker(tab)
       tab.click(css(".tile[aria-current]"))
     }
     :second_thoughts => {

@@ -1,5 +1,5 @@
 // Ways to play as a person does, and to read back what's drawn.
-import test_tabs { BrowserTab, css, wait }
+import test_tabs { BrowserTab, css, open_blank_tab, wait }
 import ./game/cues { Note }
 import ./rules/digits { all_digits, form }
 import ./sound { Speaker }
@@ -14,13 +14,51 @@ pub Silence is Speaker {
 
 pub const anything = "0123456789"
 
-// These make 3 + 4 = 7.
+// The keys that make each answer of the first round: 3 + 4 = 7 and 1 + 7 = 8.
 pub const first_round_keys = "1 left 2 r r r right 3 r right right 4 right"
+pub const one_plus_seven = "1 right 2 left 3 left 4 left"
 
-// In the second round, these make 1 < 3.
+// Those for the second round.
+pub const one_below_two = "1 r r right 2 r right 3 right right right"
 pub const one_below_three = "1 f right 2 r r right 3 r r right"
+pub const one_below_five = "1 r r right 2 right right right 3 r right"
+
+// Those for the third round.
+pub const three_less_one = "1 r r right 2 r right 3 r right 4 r r r right"
+
+// Opens the page on a touch screen. `is_still` asks for reduced motion.
+pub fn open_by_finger(
+  address: Str,
+  window: (Int, Int)? = none,
+  is_still: Bool = false,
+) -> BrowserTab {
+  tab = open_blank_tab()
+  tab.add_touch_screen()
+  if window is some((width, height)) { tab.resize(width, height) }
+  if is_still { tab.set_reduced_motion(true) }
+  tab.visit(address)
+  tab
+}
 
 pub fn piece(number: Int) -> Text { css("#piece-{number}") }
+
+// How each piece lies, and where.
+pub fn pieces(tab: BrowserTab) -> List<Text> {
+  List.filled_by(tab.count(css(".piece")), index => tab.name_of(piece(index + 1)))
+}
+
+// The pieces that are on the display, counted from 1.
+pub fn placed(tab: BrowserTab) -> List<Int> {
+  List
+    .filled_by(tab.count(css(".piece")), index => index + 1)
+    .filter(number => tab.count(css("#piece-{number}.placed")) == 1)
+}
+
+// The answers that are listed face up.
+pub fn found(tab: BrowserTab) -> List<Text> { tab.texts(css(".found")) }
+
+// The same, followed by a "?" for each that's face down.
+pub fn answers(tab: BrowserTab) -> List<Text> { tab.texts(css(".answers li")) }
 
 pub fn remark(tab: BrowserTab) -> Text { tab.texts(css(".remark")).join("") }
 
@@ -120,8 +158,15 @@ pub fn win_first_round(tab: BrowserTab) {
   drag_on(tab, 4, 2.5, 0.5)
 }
 
+pub fn open_picker(tab: BrowserTab) { tab.click(css(".round-button")) }
+
+pub fn pick_round(tab: BrowserTab, number: Int) {
+  open_picker(tab)
+  tab.click(css(".tile strong", text: "Round {number}"))
+}
+
 pub fn start_over(tab: BrowserTab) {
-  tab.click(css(".round-button"))
+  open_picker(tab)
   tab.click("Start over")
   tab.click("Yes, start over")
 }

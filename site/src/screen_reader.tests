@@ -1,7 +1,7 @@
 import random
 import test_tabs { BrowserTab, css, open_tab }
 import ./game/rounds
-import ./page_helpers { Silence, marked, piece, press_keys, remark }
+import ./page_helpers { Silence, marked, piece, placed, press_keys, remark }
 import ./sound { Speaker }
 
 with test_tabs, Speaker = Silence {}
@@ -64,8 +64,6 @@ test "in every round of the show, the display and the pad are read in their writ
   }
 }
 
-fn placed(tab: BrowserTab, number: Int) -> Bool { tab.count(css("#piece-{number}.placed")) == 1 }
-
 const deeds: List<Text> = [
   "h", "h", "h", "h", "1 right", "2 r right", "3 f", "tab", "escape", "ctrl+z", "c", "p 9 9 p",
 ]
@@ -77,14 +75,15 @@ test "whatever came before, a screen reader is told of the marked piece, and the
   for _ in 0..120 {
     deed = deeds[rng.below(deeds.size)]
     if deed == "h" and tab.is_disabled("Hint") { continue }
-    before = [1, 2, 3].map(number => placed(tab, number))
+    before = placed(tab)
     press_keys(tab, deed)
     expect pressed(tab) == [1, 2, 3].map(number => "{marked(tab) == [number]}")
-    moved = [1, 2, 3].first_where(number => placed(tab, number) != before[number - 1])
+    after = placed(tab)
+    moved = [1, 2, 3].first_where(number => after.has(number) != before.has(number))
     if deed != "h" {
       expect announced(tab) == ""
         or (moved is none and announced(tab).contains("piece {marked(tab)[0]}"))
-    } else if moved is some(number) and placed(tab, number) {
+    } else if moved is some(number) and after.has(number) {
       expect announced(tab) == "The hint placed piece {number}, which is selected."
       put_on += 1
       wins += tab.count(css(".won"))

@@ -1,8 +1,9 @@
 import random
 import test_tabs { css, open_blank_tab, open_tab }
 import ./page_helpers {
-  Silence, anything, candidates, click_here, click_in_tray, drag_on, earned, first_round_keys,
-  marked, one_below_three, piece, point_in_tray, point_on_display, press_keys, remark,
+  Silence, answers, anything, candidates, click_here, click_in_tray, drag_on, earned,
+  first_round_keys, found, marked, one_below_three, open_picker, pick_round, piece, point_in_tray,
+  point_on_display, press_keys, remark,
 }
 import ./sound { Speaker }
 
@@ -11,9 +12,9 @@ with test_tabs, Speaker = Silence {}
 test "winning shows the answer, and leads on to the next round" {
   tab = open_tab("/")
   expect tab.address() == "/?round=1" and tab.is_visible("0 of 2 answers found")
-  expect tab.texts(css(".answers li")) == ["?", "?"]
+  expect answers(tab) == ["?", "?"]
   press_keys(tab, first_round_keys)
-  expect tab.texts(css(".answers li")) == ["3 + 4 = 7", "?"]
+  expect answers(tab) == ["3 + 4 = 7", "?"]
   expect tab.is_visible("The same pieces can make 1 more true statement.")
 
   tab.click("On to round 2")
@@ -27,12 +28,12 @@ test "winning shows the answer, and leads on to the next round" {
 test "any true statement is accepted, and each is counted once" {
   tab = open_tab("/?round=2")
   press_keys(tab, one_below_three)
-  expect tab.texts(css(".answers li")) == ["1 < 3", "?", "?"]
+  expect answers(tab) == ["1 < 3", "?", "?"]
   expect tab.is_visible("The same pieces can make 2 more true statements.")
   press_keys(tab, "ctrl+z ctrl+shift+z")
   expect tab.is_visible("1 of 3 answers found")
   press_keys(tab, "3 f")
-  expect tab.texts(css(".answers li")) == ["1 < 3", "1 < 2", "?"]
+  expect answers(tab) == ["1 < 3", "1 < 2", "?"]
   tab.click("Find another")
   expect candidates(tab) == [anything, anything] and tab.is_visible("2 of 3 answers found")
 }
@@ -42,7 +43,7 @@ test "there's no other to find once every answer is in" {
   press_keys(tab, one_below_three + " f")
   expect tab.is_visible("Find another")
   press_keys(tab, "f 2 f")
-  expect tab.texts(css(".answers li")) == ["1 < 3", "1 < 2", "1 < 5"]
+  expect answers(tab) == ["1 < 3", "1 < 2", "1 < 5"]
   expect tab.is_visible("You’ve found every answer that these pieces have.")
   expect not tab.is_visible("Find another")
 }
@@ -80,7 +81,7 @@ test "two tabs keep each other's answers" {
   press_keys(other, first_round_keys)
   one.visit("/?round=1")
   other.visit("/?round=2")
-  expect one.texts(css(".found")) == ["3 + 4 = 7"] and other.texts(css(".found")) == ["1 < 3"]
+  expect found(one) == ["3 + 4 = 7"] and found(other) == ["1 < 3"]
 }
 
 test "a move in a tab that was left open doesn't wipe out another tab's board" {
@@ -140,7 +141,7 @@ test "the game can be played though what's saved is damaged, or nothing can be s
   tab.visit("/")
   press_keys(tab, first_round_keys)
   expect remark(tab) == "3 + 4 = 7 is correct!"
-  expect tab.texts(css(".answers li")) == ["3 + 4 = 7", "?"]
+  expect answers(tab) == ["3 + 4 = 7", "?"]
 }
 
 const warning = "Your saved progress couldn’t be read, so the show starts afresh."
@@ -153,7 +154,7 @@ test "the host warns of progress that can't be read, until a hint, and the old t
   tab.store(:local, "progress", damaged)
   tab.visit("/?round=2")
   expect remark(tab) == warning
-  tab.click(css(".round-button"))
+  open_picker(tab)
   expect tab.is_visible("You have 0 of the show’s 45 stars.")
   tab.click("Close")
   tab.press("h")
@@ -229,10 +230,7 @@ test "the warning is given just for unreadable progress, until a move, hint or c
     :step_without_room => press_keys(tab, "3 right")
     :pencil => press_keys(tab, "p 1 p")
     :hint => tab.click("Hint")
-    :change_round => {
-      tab.click(css(".round-button"))
-      tab.click(css(".tile strong", text: "Round 5"))
-    }
+    :change_round => pick_round(tab, 5)
   }
 
   expect remark(tab) != warning
@@ -271,7 +269,7 @@ test "hints lead to an answer that hasn't been found" {
   press_keys(tab, "h h h h c h")
   expect remark(tab) == "Try that one there. You’re on the way to a new answer."
   press_keys(tab, "h h h")
-  expect tab.texts(css(".answers li")) == ["1 + 7 = 8", "3 + 4 = 7"]
+  expect answers(tab) == ["1 + 7 = 8", "3 + 4 = 7"]
 }
 
 // The other tests of the deal run as native code, and the page runs as JavaScript.
@@ -281,8 +279,7 @@ test "the page deals the last encore as the rules do, and hints find all of its 
   expect tab.name_of(piece(1)) == "Piece 1: right, right, up, link up, up, left. Not placed."
   expect tab.name_of(piece(7)) == "Piece 7: left, down, link left, left, down. Not placed."
   for _ in 0..4 { press_keys(tab, "c" + " h".repeat(9)) }
-  expect tab.texts(css(".answers li"))
-    == ["67 − 31 = 36", "69 − 12 = 57", "69 − 57 = 12", "96 − 71 = 25"]
+  expect answers(tab) == ["67 − 31 = 36", "69 − 12 = 57", "69 − 57 = 12", "96 − 71 = 25"]
   expect earned(tab) == ["Won", "Every answer"]
 }
 

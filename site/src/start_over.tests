@@ -2,27 +2,16 @@
 import random
 import test_tabs { BrowserTab, css, open_tab, role }
 import ./page_helpers {
-  Silence, chosen, earned, first_round_keys, marked, piece, press_keys, remark, start_over,
-  stencils,
+  Silence, answers, chosen, earned, first_round_keys, found, marked, one_below_five, one_below_two,
+  one_plus_seven, open_picker, piece, pieces, press_keys, remark, start_over, stencils,
+  three_less_one,
 }
 import ./sound { Speaker }
 
 with test_tabs, Speaker = Silence {}
 
-const one_plus_seven = "1 right 2 left 3 left 4 left"
-const one_below_two = "1 r r right 2 r right 3 right right right"
-const one_below_five = "1 r r right 2 right right right 3 r right"
-const three_less_one = "1 r r right 2 r right 3 r right 4 r r r right"
-
-fn answers(tab: BrowserTab) -> List<Text> { tab.texts(css(".answers li")) }
-
-// How each piece lies, and where.
-fn pieces(tab: BrowserTab) -> List<Text> {
-  List.filled_by(tab.count(css(".piece")), index => tab.name_of(piece(index + 1)))
-}
-
 fn is_offered(tab: BrowserTab) -> Bool {
-  tab.click(css(".round-button"))
+  open_picker(tab)
   is_enabled = tab.is_enabled("Start over")
   tab.click("Close")
   is_enabled
@@ -43,7 +32,7 @@ test "backing out changes nothing, and yes puts the round back as it was dealt" 
   (played, stored) = (pieces(tab), tab.stored(:local, "progress"))
   expect played[0] != dealt[0] and played[1] != dealt[1]
 
-  tab.click(css(".round-button"))
+  open_picker(tab)
   tab.click("Start over")
   expect tab.is_visible("Start round 1 over?")
   if each(true, false) { tab.click("Cancel") } else { tab.press("escape") }
@@ -97,7 +86,7 @@ test "the answer is hidden and the stars stay, through a reload, until it's made
     expect tab.is_visible("0 of 1 answer found") and answers(tab) == ["?"]
     expect not tab.screen().contains("3 − 1 = 2")
     expect tab.name_of(css(".round-button .stars")) == "3 of 3 stars"
-    tab.click(css(".round-button"))
+    open_picker(tab)
     expect tab.is_visible("You have 3 of the show’s 45 stars.")
     tab.reload()
   }
@@ -171,7 +160,7 @@ test "going Back while it asks starts neither round over" {
   press_keys(tab, first_round_keys)
   tab.click("On to round 2")
   press_keys(tab, "p 1")
-  tab.click(css(".round-button"))
+  open_picker(tab)
   tab.click("Start over")
   expect tab.is_visible("Yes, start over")
   tab.back()
@@ -259,7 +248,7 @@ test "whatever two tabs do, each lists just what's been lit since the round last
       }
     }
 
-    for each_tab in tabs { expect each_tab.texts(css(".found")) == lit }
+    for each_tab in tabs { expect found(each_tab) == lit }
   }
 
   expect hidden_count > 3

@@ -1,24 +1,17 @@
 import json
 import random
-import test_tabs { BrowserTab, css, open_blank_tab }
+import test_tabs { BrowserTab, css }
 import ./game/progress { Progress }
 import ./game/rounds { Round }
-import ./page_helpers { Silence, chosen, click_here, marked, piece, press_keys }
+import ./page_helpers {
+  Silence, chosen, click_here, marked, open_by_finger, piece, pieces, placed, press_keys,
+}
 import ./rules/board { Board }
 import ./sound { Speaker }
 
 with test_tabs, Speaker = Silence {}
 
 data Pixel { x: F64, y: F64 }
-
-fn open_by_finger(round: Int, width: Int, height: Int) -> BrowserTab {
-  tab = open_blank_tab()
-  tab.add_touch_screen()
-  tab.resize(width, height)
-  tab.set_reduced_motion(true)
-  tab.visit("/?round={round}")
-  tab
-}
 
 fn tap_at(tab: BrowserTab, pixel: Pixel) {
   tab.finger_down(css(".studio"), pixel.x, pixel.y)
@@ -40,16 +33,10 @@ fn on_digit(tab: BrowserTab, number: Int, x: F64, y: F64) -> Pixel {
   Pixel { x: center.x + x * bar, y: center.y + y * bar }
 }
 
-fn placed(tab: BrowserTab) -> List<Int> {
-  List
-    .filled_by(tab.count(css(".piece")), index => index + 1)
-    .filter(number => tab.count(css("#piece-{number}.placed")) == 1)
-}
-
 test "the tap that turns a loose piece into place leaves it selected" {
   set_time_limit(120s)
   (width, height) = each((320, 568), (390, 664), (768, 1024))
-  tab = open_by_finger(8, width, height)
+  tab = open_by_finger("/?round=8", window: (width, height), is_still: true)
   for label in "Hint Hint Turn Turn Turn".words() { tab.tap(label) }
   expect placed(tab) == [2]
   tap_at(tab, middle(tab, ".handle"))
@@ -61,7 +48,7 @@ test "the tap that turns a loose piece into place leaves it selected" {
 test "a tap on an empty bar places the selected piece, and one on a wire selects that" {
   set_time_limit(120s)
   (x, y, on_display, selected) = each((-0.5, 0.5, "4567", 7), (0.0, 0.0, "456", 6))
-  tab = open_by_finger(14, 390, 664)
+  tab = open_by_finger("/?round=14", window: (390, 664), is_still: true)
   for label in ["Hint", "Hint", "Hint", "Hint", "Put back"] { tab.tap(label) }
   tap_at(tab, on_digit(tab, 4, x, y))
   expect placed(tab).map(it => "{it}").join("") == on_display and marked(tab) == [selected]
@@ -69,7 +56,7 @@ test "a tap on an empty bar places the selected piece, and one on a wire selects
 
 test "with the pad open, a tap beside a wire chooses the position, and one on it selects it" {
   set_time_limit(120s)
-  tab = open_by_finger(1, 390, 664)
+  tab = open_by_finger("/?round=1", window: (390, 664), is_still: true)
   for label in ["Hint", "Pencil"] { tab.tap(label) }
   for number in [1, 2] {
     tap_at(tab, on_digit(tab, number, 0.0, 0.0))
@@ -81,7 +68,7 @@ test "with the pad open, a tap beside a wire chooses the position, and one on it
 }
 
 test "a loose piece's wire is its own outside its ring too" {
-  tab = open_by_finger(1, 390, 664)
+  tab = open_by_finger("/?round=1", window: (390, 664), is_still: true)
   for label in ["Hint", "Turn"] { tab.tap(label) }
   (box, before) = (tab.bounding_box(css("#piece-1 .gas")), tab.name_of(piece(1)))
 
@@ -91,7 +78,7 @@ test "a loose piece's wire is its own outside its ring too" {
 }
 
 test "a screen reader's press is on the piece that it names, wherever it's said to fall" {
-  tab = open_by_finger(1, 390, 664)
+  tab = open_by_finger("/?round=1", window: (390, 664), is_still: true)
   press_keys(tab, "h h escape")
   for event in ["pointerdown", "pointerup"] { tab.fire_event(piece(1), event) }
   expect marked(tab) == [1]
@@ -116,10 +103,6 @@ fn distances(board: Board, x: F64, y: F64, short: F64) -> List<F64> {
   })
 }
 
-fn names(tab: BrowserTab) -> List<Text> {
-  List.filled_by(tab.count(css(".piece")), index => tab.name_of(piece(index + 1)))
-}
-
 // After some hints, these leave the selected piece placed, in the tray or perhaps loose, or leave
 // none selected, with the pad closed or open.
 const lead_ups: List<Text> = ["", "backspace", "r", "r r r", "escape", "p"]
@@ -128,12 +111,13 @@ test "wherever a tap falls on the display, it acts on the piece that's there and
   set_time_limit(240s)
   (number, width, height, is_finger) =
     each((14, 320, 568, true), (8, 390, 664, true), (12, 844, 340, true), (14, 390, 664, false))
-  (round, tab) = (Round(number), open_by_finger(number, width, height))
+  round = Round(number)
+  tab = open_by_finger("/?round={number}", window: (width, height), is_still: true)
   var rng = random.new(number + width), in_ring = 0, on_wire = 0, clear = 0
   for lead_up in lead_ups + lead_ups + lead_ups + lead_ups {
     press_keys(tab, "escape c" + " h".repeat(2 + rng.below(3)) + " " + lead_up)
     board = json.decode<Progress>(tab.stored(:local, "progress") else "").board(round)
-    (was_marked, was_chosen, before) = (marked(tab), chosen(tab), names(tab))
+    (was_marked, was_chosen, before) = (marked(tab), chosen(tab), pieces(tab))
     ring = if tab.count(css(".handle")) == 1 { some(middle(tab, ".handle")) } else { none }
     origin = on_digit(tab, 1, 0.0, 0.0)
     bar = on_digit(tab, 1, 1.0, 0.0).x - origin.x
@@ -156,7 +140,7 @@ test "wherever a tap falls on the display, it acts on the piece that's there and
     is_beside = distances(board, x, y, 0.0).map(distance => distance <= 1.0 / 3.0)
     wire = distances(board, x, y, 0.18).find_where(distance => distance < 0.25)
     if ring is not none {
-      expect marked(tab) == was_marked and names(tab) != before
+      expect marked(tab) == was_marked and pieces(tab) != before
       in_ring += 1
     } else if not is_beside.has(true) {
       expect marked(tab).all(it => was_marked.has(it))
@@ -168,7 +152,7 @@ test "wherever a tap falls on the display, it acts on the piece that's there and
     }
 
     // Only a piece that was selected, and still is, can have moved.
-    for index, name in names(tab) {
+    for index, name in pieces(tab) {
       expect name == before[index] or (was_marked == [index + 1] and marked(tab) == was_marked)
     }
   }

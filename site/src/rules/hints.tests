@@ -1,9 +1,5 @@
-import random
-import ./cutter
-import ./grid { all_poses }
 import ./helpers { at, board_of, muddle, pencil_of }
 import ./question { Question }
-import ./spots { open_spots }
 
 test "a hint builds on what's placed, if that can be finished" {
   var board = board_of(:two_rising, "DD RDLDR")
@@ -36,13 +32,8 @@ test "hints lead to a win from any muddle, and never take back their own advice"
   seed: u8,
 ) {
   set_time_limit(120s)
-  var board = cutter.make_puzzle(question, seed), rng = random.new(seed)
-  wanted = solver.answers(board)
-  for piece in 0..board.wires.size {
-    pose = all_poses[rng.below(8)]
-    if rng.choice(open_spots(board, piece, pose)) is some(spot) { _ = board.place(piece, spot) }
-  }
-
+  var board = muddle(question, seed, count: 9)
+  wanted = solver.answers(Board(question, board.wires))
   var has_placed = false
   for _ in 0..2 * board.wires.size {
     match (hint(board, wanted) else break).advice {

@@ -1,8 +1,8 @@
 import random
-import test_tabs { BrowserTab, css, open_tab }
+import test_tabs { css, open_tab }
 import ../page_helpers {
-  Silence, anything, candidates, first_round_keys, marked, piece, point_in_tray, point_on_display,
-  press_keys, remark,
+  Silence, anything, candidates, first_round_keys, marked, piece, pieces, point_in_tray,
+  point_on_display, press_keys, remark,
 }
 import ../sound { Speaker }
 
@@ -124,11 +124,6 @@ test "a winning display marks the piece that F will flip" {
   expect marked(tab) == [3] and remark(tab) == "1 < 3 is correct!"
   tab.press("escape")
   expect marked(tab) == []
-}
-
-// How each piece lies, and where.
-fn pieces(tab: BrowserTab) -> List<Text> {
-  List.filled_by(tab.count(css(".piece")), index => tab.name_of(piece(index + 1)))
 }
 
 const moving_keys: List<Text> = ["enter", "space", "left", "right", "r", "f", "backspace"]

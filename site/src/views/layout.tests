@@ -1,6 +1,9 @@
-import test_tabs { BoundingBox, BrowserTab, css, open_blank_tab, open_tab, role, wait }
+import test_tabs { BoundingBox, BrowserTab, css, open_tab, role, wait }
 import ../game/rounds { Round }
-import ../page_helpers { first_round_keys, marked, press_keys, remark, start_over, stencils, tally }
+import ../page_helpers {
+  answers, first_round_keys, marked, open_by_finger, press_keys, remark, start_over, stencils,
+  tally,
+}
 
 with test_tabs
 
@@ -105,7 +108,7 @@ const encore_104: List<Text> = [
 
 test "each answer that's found on a phone can be read, and the display stays where it was" {
   set_time_limit(240s)
-  (number, answers, width, height) = each(
+  (number, in_order, width, height) = each(
     (14, round_14, 390, 844),
     (14, round_14, 360, 740),
     (119, encore_104, 320, 568),
@@ -116,10 +119,10 @@ test "each answer that's found on a phone can be read, and the display stays whe
   tab.set_reduced_motion(true)
   tab.resize(width, height)
   display = tab.bounding_box(css(".frame"))
-  for count in 1..=answers.size {
+  for count in 1..=in_order.size {
     press_keys(tab, "c" + " h".repeat(9))
-    expect readable_answers(tab) == answers[..count]
-    expect tab.is_visible("{count} of {answers.size} answers found")
+    expect readable_answers(tab) == in_order[..count]
+    expect tab.is_visible("{count} of {in_order.size} answers found")
     expect tab.bounding_box(css(".frame")) == display
   }
 }
@@ -135,13 +138,13 @@ test "however many answers are found, each window shows them all, and keeps the 
     tab.bounding_box(css(".frame"))
   })
 
-  answers = round.answers.map(answer => round.write(answer))
-  for count in 1..=answers.size {
+  in_order = round.answers.map(answer => round.write(answer))
+  for count in 1..=in_order.size {
     press_keys(tab, "c" + " h".repeat(round.empty_board.wires.size))
     for index, (width, height) in window_sizes {
       tab.resize(width, height)
       var found = faults(tab, width, height)
-      if readable_answers(tab) != answers[..count] { found.push("an answer can't be read") }
+      if readable_answers(tab) != in_order[..count] { found.push("an answer can't be read") }
       if tab.bounding_box(css(".frame")) != displays[index] { found.push("the display has moved") }
       expect found.map(fault => "{width} by {height}, with {count} found: {fault}") == []
     }
@@ -150,29 +153,27 @@ test "however many answers are found, each window shows them all, and keeps the 
 
 test "the answers have a button only while they don't fit, and a finger or the keys can press it" {
   set_time_limit(120s)
-  tab = open_blank_tab()
-  tab.add_touch_screen()
-  tab.visit("/?round=14")
+  tab = open_by_finger("/?round=14")
   for _ in 0..3 { press_keys(tab, "c" + " h".repeat(9)) }
   button = role(:button, "3 of 4 answers found")
-  expect tab.texts(css(".answers li")) == round_14[..3] + ["?"] and not tab.is_visible(button)
+  expect answers(tab) == round_14[..3] + ["?"] and not tab.is_visible(button)
 
   tab.resize(360, 740)
-  expect tab.texts(css(".answers li")) == []
+  expect answers(tab) == []
   tab.tap(button)
-  expect tab.texts(css(".answers li")) == round_14[..3]
+  expect answers(tab) == round_14[..3]
   tab.tap(css(".remark"))
   for key in ["enter", "space"] {
     press_keys(tab, "1" + " shift+tab".repeat(4))
-    expect tab.is_focused(button) and tab.texts(css(".answers li")) == []
+    expect tab.is_focused(button) and answers(tab) == []
     tab.press(key)
-    expect tab.texts(css(".answers li")) == round_14[..3]
+    expect answers(tab) == round_14[..3]
     tab.press("escape")
     expect tab.is_focused(button) and marked(tab) == [1] and tab.count(css(".won")) == 1
   }
 
   tab.resize(1280, 800)
-  expect tab.texts(css(".answers li")) == round_14[..3] + ["?"] and not tab.is_visible(button)
+  expect answers(tab) == round_14[..3] + ["?"] and not tab.is_visible(button)
   tab.resize(360, 740)
   tab.click("On to round 15")
   expect tab.is_visible("0 of 1 answer found") and not tab.is_visible(css(".answers button"))
@@ -200,10 +201,7 @@ fn pad_faults(tab: BrowserTab) -> List<Text> {
 // These have the narrowest display, the longest question, the most signs and the longest tally.
 test "at each size a finger can work the pad, which covers nothing and moves nothing" {
   set_time_limit(480s)
-  tab = open_blank_tab()
-  tab.add_touch_screen()
-  tab.visit("/?round={each(2, 9, 12, 14)}")
-  tab.set_reduced_motion(true)
+  tab = open_by_finger("/?round={each(2, 9, 12, 14)}", is_still: true)
   blanks = stencils(tab)
   for (width, height) in window_sizes {
     tab.resize(width, height)
@@ -224,10 +222,7 @@ test "at each size a finger can work the pad, which covers nothing and moves not
 test "a whole guess is pencilled on a phone by finger, and the display and the tray keep still" {
   set_time_limit(120s)
   (width, height) = each((320, 568), (844, 390))
-  tab = open_blank_tab()
-  tab.add_touch_screen()
-  tab.resize(width, height)
-  tab.visit("/?round=14")
+  tab = open_by_finger("/?round=14", window: (width, height))
   (display, tray) = (tab.bounding_box(css(".frame")), tab.bounding_boxes(css(".cell, .piece")))
   for label in "Pencil 6 7 4 9 1 8".words() {
     tab.tap(label)
@@ -288,10 +283,7 @@ fn dialog_faults(tab: BrowserTab, dialog: Str, labels: [Str]) -> List<Text> {
 // This has the longest title.
 test "at each size a finger can back out of starting over, or say yes, with no scrolling" {
   set_time_limit(480s)
-  tab = open_blank_tab()
-  tab.add_touch_screen()
-  tab.visit("/?round=9999")
-  tab.set_reduced_motion(true)
+  tab = open_by_finger("/?round=9999", is_still: true)
   for (width, height) in window_sizes {
     tab.resize(width, height)
     tab.tap("Hint")
@@ -311,9 +303,7 @@ test "at each size a finger can back out of starting over, or say yes, with no s
 
 test "an encore is started over on a phone by finger, and the same encores are listed" {
   set_time_limit(120s)
-  tab = open_blank_tab()
-  tab.add_touch_screen()
-  tab.visit("/?round=20")
+  tab = open_by_finger("/?round=20")
   press_keys(tab, "1 f r r right 2 r r r right 3 r right 4 right right 5 r r right 6 r r right")
   expect remark(tab) == "6 + 6 = 12 is correct!"
   tab.resize(320, 568)

@@ -1,7 +1,7 @@
 import test_tabs { css, open_tab, wait }
 import ../page_helpers {
-  Silence, anything, candidates, chosen, clashing, click_here, marked, piece, point_on_display,
-  press_keys, remark, stencils, tally,
+  Silence, anything, candidates, chosen, clashing, click_here, marked, pick_round, piece,
+  point_on_display, press_keys, remark, stencils, tally,
 }
 import ../sound { Speaker }
 
@@ -121,8 +121,7 @@ test "Escape, P, selecting a piece and a hint that selects one each close the pa
 test "a change of round closes the pad" {
   tab = open_tab("/?round=14")
   press_keys(tab, "p 1 2 3 4 5")
-  tab.click(css(".round-button"))
-  tab.click(css(".tile strong", text: "Round 2"))
+  pick_round(tab, 2)
   expect chosen(tab) is none and stencils(tab) == "__"
   tab.press("p")
   tab.back()

@@ -1,5 +1,7 @@
 import test_tabs { css, open_tab, role }
-import ../page_helpers { Silence, earned, first_round_keys, press_keys }
+import ../page_helpers {
+  Silence, earned, first_round_keys, found, one_plus_seven, open_picker, press_keys,
+}
 import ../sound { Speaker }
 
 with test_tabs, Speaker = Silence {}
@@ -16,8 +18,8 @@ test "a hint still counts after an undo and a reload, and against every answer" 
   tab = open_tab("/")
   press_keys(tab, "h ctrl+z")
   tab.reload()
-  press_keys(tab, "1 right 2 left 3 left 4 left")
-  expect tab.texts(css(".found")) == ["1 + 7 = 8"] and earned(tab) == ["Won"]
+  press_keys(tab, one_plus_seven)
+  expect found(tab) == ["1 + 7 = 8"] and earned(tab) == ["Won"]
   tab.click("Find another")
   tab.reload()
   press_keys(tab, first_round_keys)
@@ -29,7 +31,7 @@ test "the picker shows each round's stars, and opens the one that's picked" {
   press_keys(tab, first_round_keys)
   tab.visit("/?round=2")
   press_keys(tab, "h h h")
-  tab.click(css(".round-button"))
+  open_picker(tab)
   expect tab.is_visible("You have 3 of the show’s 45 stars.")
   expect tab.texts(css(".tile.solved strong")) == ["Round 1", "Round 2"]
   expect tab.name_of(css(".tile[aria-current] .stars")) == "1 of 3 stars"
@@ -45,7 +47,7 @@ test "the show's last round leads to the encores, and there's always a fresh one
   press_keys(tab, "h h h h h h h h")
   tab.click("On to encore 1")
   press_keys(tab, "h h h h h h h h h")
-  tab.click(css(".round-button"))
+  open_picker(tab)
   expect tab.texts(css(".tile strong"))[14..] == ["Round 15", "Encore 1", "Encore 2"]
   expect tab.texts(css(".tile.solved strong")) == ["Round 15", "Encore 1"]
   expect tab.is_visible("You have 2 of the show’s 45 stars.")
@@ -53,7 +55,7 @@ test "the show's last round leads to the encores, and there's always a fresh one
 
 test "keys don't reach the game while a dialog is open" {
   tab = open_tab("/")
-  tab.click(css(".round-button"))
+  open_picker(tab)
   press_keys(tab, "1 right h escape")
   expect not tab.is_visible(role(:dialog)) and tab.count(css(".piece.placed")) == 0
 }

@@ -1,7 +1,7 @@
-import test_tabs { BrowserTab, css, open_blank_tab, open_tab, role, wait }
+import test_tabs { BrowserTab, css, open_tab, role, wait }
 import ../page_helpers {
-  anything, candidates, chosen, click_here, drag_on, marked, point_in_tray, point_on_display,
-  press_keys, remark,
+  anything, candidates, chosen, click_here, drag_on, marked, open_by_finger, pick_round,
+  point_in_tray, point_on_display, press_keys, remark,
 }
 
 with test_tabs
@@ -90,8 +90,7 @@ test "a press just beside an unmarked wire selects its piece" {
 
 test "a press doesn't outlast its round" {
   tab = open_tab("/?round=2")
-  tab.click(css(".round-button"))
-  tab.click(css(".tile strong", text: "Round 1"))
+  pick_round(tab, 1)
   point_in_tray(tab, 4)
   tab.pointer_down()
   tab.back()
@@ -112,9 +111,7 @@ test "leaving the tab gives up a drag" {
 }
 
 test "a second finger interrupts the first, and leaves nothing in the air" {
-  tab = open_blank_tab()
-  tab.add_touch_screen()
-  tab.visit("/")
+  tab = open_by_finger("/")
   tab.finger_down(css("#stage"), 930.0, 626.0)
   tab.finger_move(css("#stage"), 400.0, 352.0)
   tab.finger_down(css("#stage"), 710.0, 626.0, finger: 2)
@@ -133,11 +130,7 @@ test "nothing that's done at random breaks the page" {
 
 test "where the page scrolls, a finger scrolls it from the display, and still drags a piece" {
   set_time_limit(120s)
-  tab = open_blank_tab()
-  tab.add_touch_screen()
-  tab.set_reduced_motion(true)
-  tab.resize(420, 340)
-  tab.visit("/")
+  tab = open_by_finger("/", window: (420, 340), is_still: true)
   press_keys(tab, "1 r")
   top = tab.bounding_box(css(".studio")).y
 

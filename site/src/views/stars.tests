@@ -1,10 +1,11 @@
-import test_tabs { BrowserTab, css, open_blank_tab, open_tab }
-import ../page_helpers { Silence, earned, first_round_keys, one_below_three, press_keys, remark }
+import test_tabs { css, open_blank_tab, open_tab }
+import ../page_helpers {
+  Silence, earned, first_round_keys, found, one_below_three, open_picker, pick_round, press_keys,
+  remark, three_less_one,
+}
 import ../sound { Speaker }
 
 with test_tabs, Speaker = Silence {}
-
-fn found(tab: BrowserTab) -> List<Text> { tab.texts(css(".found")) }
 
 test "four hints cost the star, whichever answer the last piece makes" {
   for (keys, answer) in [
@@ -23,11 +24,11 @@ test "no later answer makes up for a hint, but the next round starts afresh" {
   expect found(tab) == ["1 < 5"] and earned(tab) == ["Won"]
   press_keys(tab, "2 f 3 f 2 f")
   expect found(tab) == ["1 < 5", "1 < 2", "1 < 3"] and earned(tab) == ["Won", "Every answer"]
-  tab.click(css(".round-button"))
+  open_picker(tab)
   expect tab.is_visible("You have 2 of the show’s 45 stars.")
 
   tab.click(css(".tile strong", text: "Round 3"))
-  press_keys(tab, "1 r r right 2 r right 3 r right 4 r r r right")
+  press_keys(tab, three_less_one)
   expect found(tab) == ["3 − 1 = 2"] and earned(tab) == ["Won", "No hints", "Every answer"]
 }
 
@@ -73,11 +74,7 @@ test "a hint still counts after Clear and a visit to another round" {
   tab = open_tab("/")
   tab.click("Hint")
   tab.click("Clear")
-  for title in ["Round 2", "Round 1"] {
-    tab.click(css(".round-button"))
-    tab.click(css(".tile strong", text: title))
-  }
-
+  for number in [2, 1] { pick_round(tab, number) }
   press_keys(tab, first_round_keys)
   expect found(tab) == ["3 + 4 = 7"] and earned(tab) == ["Won"]
 }
