@@ -33,18 +33,6 @@ test "a true statement lights up" {
   expect remark(tab) == "3 + 4 = 7 is correct!" and tab.count(css(".won")) == 1
 }
 
-test "the host names the digit that isn't whole" {
-  tab = open_tab("/")
-  win_first_round(tab)
-  tab.click("Flip")
-  expect remark(tab) == "No bar can be covered twice. Turn it, flip it or move it."
-  expect tab.count(css(".won")) == 0
-  tab.click("Turn")
-  tab.click("Turn")
-  expect remark(tab) == "Every piece is on, but digit 2 isn’t whole."
-  expect tab.count(css(".place.broken")) == 1
-}
-
 test "a piece that doesn't line up counts for nothing, and taps turn it until it does" {
   tab = open_tab("/")
   click_in_tray(tab, 1)

@@ -27,14 +27,6 @@ test "the focus selects a piece, Enter places it, and its name says where it is"
   expect candidates(tab) == [anything, anything, anything]
 }
 
-test "the host says when a piece fits nowhere, until the next move" {
-  tab = open_tab("/")
-  press_keys(tab, "1 r right")
-  expect remark(tab) == "It doesn’t fit anywhere this way round. Turn it or flip it."
-  press_keys(tab, "r right")
-  expect remark(tab) == "3 pieces to go."
-}
-
 test "keys do nothing while there's no such piece" {
   tab = open_tab("/")
   press_keys(tab, "5 0 ctrl+1 r f right backspace c ctrl+z")

@@ -1,30 +1,8 @@
 import test_tabs { css, open_tab, role }
-import ../page_helpers {
-  Silence, earned, first_round_keys, found, one_plus_seven, open_picker, press_keys,
-}
+import ../page_helpers { Silence, first_round_keys, open_picker, press_keys }
 import ../sound { Speaker }
 
 with test_tabs, Speaker = Silence {}
-
-test "a win with no hint earns two stars, and the last answer earns the third" {
-  tab = open_tab("/")
-  press_keys(tab, first_round_keys)
-  expect earned(tab) == ["Won", "No hints"]
-  press_keys(tab, "c h h h h")
-  expect earned(tab) == ["Won", "No hints", "Every answer"]
-}
-
-test "a hint still counts after an undo and a reload, and against every answer" {
-  tab = open_tab("/")
-  press_keys(tab, "h ctrl+z")
-  tab.reload()
-  press_keys(tab, one_plus_seven)
-  expect found(tab) == ["1 + 7 = 8"] and earned(tab) == ["Won"]
-  tab.click("Find another")
-  tab.reload()
-  press_keys(tab, first_round_keys)
-  expect earned(tab) == ["Won", "Every answer"]
-}
 
 test "the picker shows each round's stars, and opens the one that's picked" {
   tab = open_tab("/")

@@ -1,10 +1,33 @@
-import test_tabs { BrowserTab, css, open_blank_tab }
+import test_tabs { BrowserTab, css, open_blank_tab, open_tab }
 import ../page_helpers {
   Silence, anything, candidates, clashing, first_round_keys, press_keys, remark, stencils,
 }
 import ../sound { Speaker }
 
 with test_tabs, Speaker = Silence {}
+
+test "each small digit is drawn in its own form" {
+  tab = open_tab("/")
+  bar_counts = List.filled_by(10, digit => {
+    path = tab.attribute(css(".place:nth-of-type(1) [data-digit='{digit}'] path"), "d") else ""
+    path.bytes.count(letter => letter == 'M')
+  })
+
+  expect bar_counts == [6, 2, 5, 5, 4, 5, 6, 3, 7, 6]
+}
+
+test "the digits of a number share a window, and the signs stand between the windows" {
+  tab = open_tab("/?round=10")
+  expect tab.texts(css(".sign")) == ["−", "="]
+  windows = tab.bounding_boxes(css(".window"))
+  homes = tab.bounding_boxes(css(".sockets")).map(box => windows.find_where(it => it.overlaps(box)))
+  expect homes == [some(0), some(0), some(1), some(2), some(2)]
+  for index, sign in tab.bounding_boxes(css(".sign")) {
+    expect windows[index].x + windows[index].width
+      < sign.x + sign.width / 2.0
+      < windows[index + 1].x
+  }
+}
 
 // The first round, with a pencil that's written as it's saved.
 fn open_pencilled(pencil: Str) -> BrowserTab {

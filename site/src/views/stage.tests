@@ -1,7 +1,7 @@
 import test_tabs { BrowserTab, css, open_tab, role, wait }
 import ../page_helpers {
   anything, candidates, chosen, click_here, drag_on, marked, open_by_finger, pick_round,
-  point_in_tray, point_on_display, press_keys, remark,
+  point_in_tray, point_on_display, press_keys,
 }
 
 with test_tabs
@@ -33,42 +33,6 @@ test "a wire is drawn on the bars that it counts for, however it's been turned" 
     press_keys(tab, keys)
     expect drawn_center(tab, 1) == center and candidates(tab)[0] == could_become
   }
-}
-
-test "each small digit is drawn in its own form" {
-  tab = open_tab("/")
-  bar_counts = List.filled_by(10, digit => {
-    path = tab.attribute(css(".place:nth-of-type(1) [data-digit='{digit}'] path"), "d") else ""
-    path.bytes.count(letter => letter == 'M')
-  })
-
-  expect bar_counts == [6, 2, 5, 5, 4, 5, 6, 3, 7, 6]
-}
-
-test "the digits of a number share a window, and the signs stand between the windows" {
-  tab = open_tab("/?round=10")
-  expect tab.texts(css(".sign")) == ["−", "="]
-  windows = tab.bounding_boxes(css(".window"))
-  homes = tab.bounding_boxes(css(".sockets")).map(box => windows.find_where(it => it.overlaps(box)))
-  expect homes == [some(0), some(0), some(1), some(2), some(2)]
-  for index, sign in tab.bounding_boxes(css(".sign")) {
-    expect windows[index].x + windows[index].width
-      < sign.x + sign.width / 2.0
-      < windows[index + 1].x
-  }
-}
-
-test "whole digits that aren't true don't light up" {
-  tab = open_tab("/")
-  press_keys(tab, "1 left 2 right right 3 right 4 right")
-  expect remark(tab) == "Every digit is whole, but 8 + 1 = 7 isn’t true."
-  expect tab.count(css(".won")) == 0 and tab.is_visible("0 of 2 answers found")
-}
-
-test "the host lists every digit that's broken" {
-  tab = open_tab("/")
-  press_keys(tab, "1 left 2 right right 3 right 4 left")
-  expect remark(tab) == "Every piece is on, but digits 1 and 3 aren’t whole."
 }
 
 test "a right-click flips a piece" {

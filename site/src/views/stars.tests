@@ -1,11 +1,19 @@
 import test_tabs { css, open_blank_tab, open_tab }
 import ../page_helpers {
-  Silence, earned, first_round_keys, found, one_below_three, open_picker, pick_round, press_keys,
-  remark, three_less_one,
+  Silence, earned, first_round_keys, found, one_below_three, one_plus_seven, open_picker,
+  pick_round, press_keys, remark, three_less_one,
 }
 import ../sound { Speaker }
 
 with test_tabs, Speaker = Silence {}
+
+test "a win with no hint earns two stars, and the last answer earns the third" {
+  tab = open_tab("/")
+  press_keys(tab, first_round_keys)
+  expect earned(tab) == ["Won", "No hints"]
+  press_keys(tab, "c h h h h")
+  expect earned(tab) == ["Won", "No hints", "Every answer"]
+}
 
 test "four hints cost the star, whichever answer the last piece makes" {
   for (keys, answer) in [
@@ -68,6 +76,18 @@ test "a hint still counts after Undo and a reload" {
   tab.reload()
   press_keys(tab, first_round_keys)
   expect found(tab) == ["3 + 4 = 7"] and earned(tab) == ["Won"]
+}
+
+test "a hint still counts after an undo and a reload, and against every answer" {
+  tab = open_tab("/")
+  press_keys(tab, "h ctrl+z")
+  tab.reload()
+  press_keys(tab, one_plus_seven)
+  expect found(tab) == ["1 + 7 = 8"] and earned(tab) == ["Won"]
+  tab.click("Find another")
+  tab.reload()
+  press_keys(tab, first_round_keys)
+  expect earned(tab) == ["Won", "Every answer"]
 }
 
 test "a hint still counts after Clear and a visit to another round" {
