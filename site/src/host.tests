@@ -4,6 +4,18 @@ import ./page_helpers { press_keys, remark, win_first_round }
 
 with test_tabs
 
+test "the host says how to begin, what to do with a piece in the tray, and how many are left" {
+  tab = open_tab("/")
+  opening = "Turn, flip and drag every wire onto the display. The numbers are up to you."
+  expect remark(tab) == opening
+  tab.press("2")
+  expect remark(tab) == "Tap it again to turn it, or drag it onto the display."
+  tab.press("escape")
+  expect remark(tab) == opening
+  press_keys(tab, "h h h escape")
+  expect remark(tab) == "1 piece to go."
+}
+
 test "the host names the digit that isn't whole" {
   tab = open_tab("/")
   win_first_round(tab)

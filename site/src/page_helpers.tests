@@ -62,6 +62,9 @@ pub fn answers(tab: BrowserTab) -> List<Text> { tab.texts(css(".answers li")) }
 
 pub fn remark(tab: BrowserTab) -> Text { tab.texts(css(".remark")).join("") }
 
+// What's announced, but isn't on the screen.
+pub fn announced(tab: BrowserTab) -> Text { tab.texts(css(".sr-only[role=status]")).join("") }
+
 // The stars that are lit in the applause, which shows while the display has a win.
 pub fn earned(tab: BrowserTab) -> List<Text> { tab.texts(css(".star-list li.earned")) }
 

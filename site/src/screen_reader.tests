@@ -1,7 +1,7 @@
 import random
 import test_tabs { BrowserTab, css, open_tab }
 import ./game/rounds
-import ./page_helpers { Silence, marked, piece, placed, press_keys, remark }
+import ./page_helpers { Silence, announced, marked, piece, placed, press_keys, remark }
 import ./sound { Speaker }
 
 with test_tabs, Speaker = Silence {}
@@ -12,9 +12,6 @@ fn pressed(tab: BrowserTab) -> List<Text> {
     index => tab.attribute(piece(index + 1), "aria-pressed") else "",
   )
 }
-
-// What's announced, but isn't on the screen.
-fn announced(tab: BrowserTab) -> Text { tab.texts(css(".sr-only[role=status]")).join("") }
 
 // The digits and signs in the order that they're read, such as "1+2=3".
 fn display_as_read(tab: BrowserTab) -> Text {

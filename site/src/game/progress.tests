@@ -173,3 +173,25 @@ test "starting an encore over lists no more encores and no fewer, whether or not
   for number in [16, 20, 21] { progress.start_over(Round(number)) }
   expect progress.encores() == [16, 20]
 }
+
+// Earlier versions of the page read this text too, so none of it may change.
+test "hints, answers and starting over are stored in the form that they've always had" {
+  round = Round(2)
+  wins = solver.solve(round.empty_board, round.answers)
+  var progress = Progress()
+  for toward in [1, 1, 2] { progress.note_hint(round, round.answers[toward]) }
+  for index in [0, 1, 0] { progress.note(round, wins[index].board) }
+  progress.note(round, round.empty_board)
+  expect json.encode(progress)
+    == `{"latest_round":1,"records":[[2,{"spots":[null,null,null],`
+      + `"pencil":[],"found":["1 < 2","1 < 3"],"hinted":["1 < 3","1 < 5","1 < 2"],`
+      + `"has_found_all":false,"start_over_count":0,"found_again":[]}]]}`
+
+  progress.start_over(round)
+  for index in [2, 0, 2] { progress.note(round, wins[index].board) }
+  progress.note(round, round.empty_board)
+  expect json.encode(progress)
+    == `{"latest_round":1,"records":[[2,{"spots":[null,null,null],`
+      + `"pencil":[],"found":["1 < 2","1 < 3","1 < 5"],"hinted":["1 < 3","1 < 5","1 < 2"],`
+      + `"has_found_all":false,"start_over_count":1,"found_again":["1 < 5","1 < 2"]}]]}`
+}

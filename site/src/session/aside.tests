@@ -15,6 +15,20 @@ test "the host says when a piece fits nowhere, until the next move" {
   expect remark(tab) == "3 pieces to go."
 }
 
+test "selecting a piece ends what the host said of a step" {
+  tab = open_tab("/")
+  press_keys(tab, "1 r right")
+  expect remark(tab) == "It doesn’t fit anywhere this way round. Turn it or flip it."
+  tab.press("2")
+  expect remark(tab) == "Tap it again to turn it, or drag it onto the display."
+}
+
+test "opening the pad ends what the host said of a hint" {
+  tab = open_tab("/")
+  press_keys(tab, "h p")
+  expect remark(tab) == "3 pieces to go."
+}
+
 const warning = "Your saved progress couldn’t be read, so the show starts afresh."
 
 test "the host warns of progress that can't be read, until a hint, and the old text is kept" {
@@ -119,4 +133,14 @@ test "the warning outlasts taps that move nothing, and goes when a piece is drag
   expect remark(tab) == warning and marked(tab) == [4]
   drag_on(tab, 4, 2.5, 2.5)
   expect remark(tab) == "It doesn’t line up with the bars. Turn it, flip it or move it."
+}
+
+test "the warning outlasts selecting a piece, but not another tab's move in the same round" {
+  tab = open_blank_tab()
+  tab.store(:local, "progress", "\{")
+  tab.visit("/")
+  tab.press("2")
+  expect remark(tab) == warning and marked(tab) == [2]
+  press_keys(open_tab("/?round=1"), "4 right")
+  expect remark(tab) == "3 pieces to go." and marked(tab) == []
 }

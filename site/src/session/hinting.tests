@@ -1,6 +1,7 @@
 import test_tabs { css, open_tab }
 import ../page_helpers {
-  Silence, answers, earned, piece, point_in_tray, point_on_display, press_keys, remark,
+  Silence, announced, answers, earned, found, marked, piece, placed, point_in_tray,
+  point_on_display, press_keys, remark, start_over,
 }
 import ../sound { Speaker }
 
@@ -26,6 +27,16 @@ test "hints lead to an answer that hasn't been found" {
   expect remark(tab) == "Try that one there. You’re on the way to a new answer."
   press_keys(tab, "h h h")
   expect answers(tab) == ["1 + 7 = 8", "3 + 4 = 7"]
+}
+
+test "a hint takes off a piece that leads only to an answer that's been found, and says which" {
+  tab = open_tab("/")
+  press_keys(tab, "h h h h")
+  expect found(tab) == ["1 + 7 = 8"]
+  press_keys(tab, "c 1 right h")
+  expect placed(tab) == []
+  expect remark(tab) == "No new answer has the pieces like that, so I’ve taken one off."
+  expect announced(tab) == "The hint took off piece 1, which is selected."
 }
 
 // The other tests of the deal run as native code, and the page runs as JavaScript.
@@ -57,4 +68,14 @@ test "a hint in the middle of a drag goes by the board as it was before the drag
   tab.press("h")
   tab.pointer_up()
   expect remark(tab) == "3 − 1 = 2 is correct!" and tab.count(css(".dragged")) == 0
+}
+
+test "in a tab that missed a start over, a hint names the piece that it leaves selected" {
+  (tab, other) = (open_tab("/"), open_tab("/", browser: "other"))
+  for each_tab in [tab, other] { each_tab.press("h") }
+  start_over(other)
+  tab.store(:local, "progress", other.stored(:local, "progress"), is_heard: false)
+  tab.press("h")
+  expect placed(tab) == [2] and marked(tab) == [2]
+  expect announced(tab) == "The hint placed piece 2, which is selected."
 }

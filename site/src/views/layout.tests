@@ -61,6 +61,25 @@ test "a phone on its side has room for the way on from the first round" {
   expect link.y + link.height <= tab.bounding_box(css(".remark")).y
 }
 
+// How many cells are in each of the tray's rows.
+fn tray_rows(tab: BrowserTab) -> List<Int> {
+  var rows = Map<Text, Int>()
+  for cell in tab.bounding_boxes(css(".cell")) { rows.get_or_insert(cell.y.to_fixed(0), 0) += 1 }
+  rows.values()
+}
+
+test "the tray has several rows on an upright phone, and one as soon as that's on its side" {
+  set_time_limit(120s)
+  cases: List<(Int, List<Int>)> = [(1, [2, 2]), (15, [4, 4]), (14, [3, 3, 3])]
+  for (number, rows) in cases {
+    tab = open_tab("/?round={number}")
+    tab.resize(390, 664)
+    expect tray_rows(tab) == rows
+    tab.resize(844, 340)
+    expect tray_rows(tab) == [rows.sum()]
+  }
+}
+
 test "a narrow phone has room for the help button" {
   tab = open_tab("/?round=25")
   tab.resize(320, 568)

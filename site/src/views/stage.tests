@@ -1,7 +1,7 @@
 import test_tabs { BrowserTab, css, open_tab, role, wait }
 import ../page_helpers {
-  anything, candidates, chosen, click_here, drag_on, marked, open_by_finger, pick_round,
-  point_in_tray, point_on_display, press_keys,
+  anything, candidates, chosen, click_here, drag_on, marked, open_by_finger, pick_round, piece,
+  point_in_tray, point_on_display, press_keys, stencils,
 }
 
 with test_tabs
@@ -50,6 +50,36 @@ test "a press just beside an unmarked wire selects its piece" {
   point_on_display(tab, -0.2, 1.5)
   click_here(tab)
   expect marked(tab) == [4]
+}
+
+test "a click or a right-click is on a wire within three tenths of a bar, and no farther" {
+  set_time_limit(120s)
+  (x, is_right_click, selected, bars) = each(
+    (-0.27, false, true, "upper left"),
+    (-0.33, false, false, "upper left"),
+    (-0.27, true, true, "upper right"),
+    (-0.33, true, false, "upper left"),
+  )
+
+  tab = open_tab("/")
+  press_keys(tab, "4 right escape")
+  wait(1s)
+  point_on_display(tab, x, 0.5)
+  if is_right_click { tab.right_click(css("#stage")) } else { click_here(tab) }
+  expect marked(tab) == if selected { [4] } else { [] }
+  expect tab.name_of(piece(4)).ends_with("On digit 1 {bars}, digit 1 middle.")
+}
+
+test "a drag with the pad open moves the piece and closes the pad, and the pencil stays" {
+  tab = open_tab("/")
+  press_keys(tab, "4 right p 3")
+  wait(1s)
+  point_on_display(tab, 0.0, 0.5)
+  tab.pointer_down()
+  point_on_display(tab, 2.0, 0.5)
+  tab.pointer_up()
+  expect tab.name_of(piece(4)).ends_with("On digit 2 upper left, digit 2 middle.")
+  expect marked(tab) == [4] and chosen(tab) is none and stencils(tab) == "3__"
 }
 
 test "a press doesn't outlast its round" {
