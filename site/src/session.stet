@@ -3,13 +3,12 @@ import router
 import storage
 import ./game/cues
 import ./game/game { Game, Work }
-import ./game/host { Remark }
+import ./game/host { GivenHint, Remark }
 import ./game/progress { Progress }
 import ./game/rounds { Round, RoundNumber }
 import ./rules/digits { Digit }
 import ./rules/grid { Position }
 import ./rules/hints
-import ./rules/solver
 import ./sound
 
 live saved = storage.slot("progress", Progress(), on.outside_change: follow_other_tab())
@@ -137,18 +136,11 @@ pub fn give_hint() {
 
   // Giving up a drag can put a win back, and a digit mustn't go while its stencil is hidden.
   if @is_won and hint.advice is :rub_out(_) { return }
-  was_on_course =
-    hint.advice is :take_off(_) and not solver.solve(@board, wanted, limit: 1).is_empty()
+  given = GivenHint { advice: hint.advice, board: @board, wanted }
   this_round = @round
   @saved.change(it => it.note_hint(this_round, hint.toward))
   play(game => game.follow(hint.advice))
-  said = if @is_won {
-    host.remark(@game)
-  } else {
-    host.on_hint(hint.advice, wanted != @round.answers, was_on_course)
-  }
-
-  @aside = Remark { ..said, unseen: host.describe_hint(@game, hint.advice) }
+  @aside = host.on_hint(given, @round, @game)
 }
 
 pub fn step(is_forward: Bool) {

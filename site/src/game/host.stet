@@ -1,9 +1,11 @@
 // What the quiz's host has to say about the game.
 import ../rules/board { Board }
 import ../rules/digits { Digit }
-import ../rules/grid { Point, bar_at }
 import ../rules/hints { Advice }
+import ../rules/solver
 import ./game { Game }
+import ./rounds { Round }
+import ./screen_reader { describe_hint }
 
 pub type Tone = calm | warning | cheer
 
@@ -14,26 +16,6 @@ pub const no_room = warning("It doesn’t fit anywhere this way round. Turn it o
 
 pub const progress_lost =
   warning("Your saved progress couldn’t be read, so the show starts afresh.")
-
-// `is_after_new` says that answers which have been found were left out of account. `was_on_course`
-// says that the pieces could have made a wanted answer as they lay, so only the pencil ruled it
-// out.
-pub fn on_hint(advice: Advice, is_after_new: Bool, was_on_course: Bool) -> Remark {
-  (an_answer, no_answer) = if is_after_new {
-    ("a new answer", "No new answer")
-  } else {
-    ("an answer", "No answer")
-  }
-
-  match advice {
-    :place(_, _) => Remark { text: "Try that one there. You’re on the way to {an_answer}." }
-    :take_off(_) if was_on_course => Remark {
-      text: "{no_answer} has those digits and pieces, so I’ve taken a piece off.",
-    }
-    :take_off(_) => Remark { text: "{no_answer} has the pieces like that, so I’ve taken one off." }
-    :rub_out(_) => Remark { text: "{no_answer} has those digits, so I’ve rubbed one out." }
-  }
-}
 
 pub fn remark(game: Game) -> Remark {
   if game.misfit() is some(misfit) {
@@ -49,7 +31,7 @@ pub fn remark(game: Game) -> Remark {
     :untrue(digits) =>
       warning("Every digit is whole, but {board.question.write(digits)} isn’t true.")
     :broken_digit => warning("Every piece is on, but {list_broken(board)} whole.")
-    :unfinished => Remark { text: advice(game) }
+    :unfinished => Remark { text: what_next(game) }
   }
 }
 
@@ -70,7 +52,7 @@ fn list_broken(board: Board) -> Text {
   }
 }
 
-fn advice(game: Game) -> Text {
+fn what_next(game: Game) -> Text {
   if game.selected is some(piece) and game.whereabouts(piece) is :in_tray {
     return "Tap it again to turn it, or drag it onto the display."
   }
@@ -83,50 +65,33 @@ fn advice(game: Game) -> Text {
   "{(game.board.wires.size - placed).with_noun("piece", "pieces")} to go."
 }
 
-// A piece's name for a screen reader, such as "Piece 2: right, down. On digit 1 top, digit 1 upper
-// right."
-pub fn describe_piece(game: Game, piece: Int) -> Text {
-  wire = game.board.wires[piece]
-  strokes = wire.strokes.map(stroke => {
-    heading = stroke.heading.posed(game.pose(piece))
-    if stroke.is_link { "link {heading.name}" } else { heading.name }
-  })
+// A hint's advice, with the board that it was given for and the answers that it could aim at.
+pub data GivenHint { advice: Advice, board: Board, wanted: List<List<Digit>> }
 
-  "Piece {piece + 1}: {strokes.join(", ")}. {describe_place(game, piece)}."
+// `game` has just followed the hint.
+pub fn on_hint(hint: GivenHint, round: Round, game: Game) -> Remark {
+  is_won = game.board.verdict() is :correct(_)
+  said = if is_won { remark(game) } else { Remark { text: explain(hint, round) } }
+  Remark { ..said, unseen: describe_hint(hint.advice) }
 }
 
-fn describe_place(game: Game, piece: Int) -> Text {
-  spot = game.board.spots[piece] else return "Not placed"
-  bars = game.board.wires[piece].bars.map(bar => spot.apply(bar))
-  "On " + bars.map(describe_bar).join(", ")
-}
-
-fn describe_bar(point: Point) -> Text {
-  (position, bar) = bar_at(point)
-  "digit {position + 1} {bar.name.replace("_", " ")}"
-}
-
-// What a screen reader is told of the piece that a hint has just moved, if there is one.
-pub fn describe_hint(game: Game, followed: Advice) -> Text {
-  piece = game.selected else return ""
-  match followed {
-    :place(_, _) => "The hint placed piece {piece + 1}, which is selected."
-    :take_off(_) => "The hint took off piece {piece + 1}, which is selected."
-    :rub_out(_) => ""
-  }
-}
-
-// What a screen reader is told of a pencilled digit.
-pub fn describe_pencilled(digit: Digit, clashes: Bool) -> Text {
-  if clashes {
-    "Pencilled {digit}, which clashes with the placed bars"
+fn explain(hint: GivenHint, round: Round) -> Text {
+  (an_answer, no_answer) = if hint.wanted == round.answers {
+    ("an answer", "No answer")
   } else {
-    "Pencilled {digit}"
+    ("a new answer", "No new answer")
+  }
+
+  match hint.advice {
+    :place(_, _) => "Try that one there. You’re on the way to {an_answer}."
+    :take_off(_) if is_pencil_to_blame(hint) =>
+      "{no_answer} has those digits and pieces, so I’ve taken a piece off."
+    :take_off(_) => "{no_answer} has the pieces like that, so I’ve taken one off."
+    :rub_out(_) => "{no_answer} has those digits, so I’ve rubbed one out."
   }
 }
 
-pub table describe_fits(count: Int) -> Text {
-  0    => "No true statement fits"
-  1    => "1 true statement fits"
-  else => "{count} true statements fit"
+// If the pieces could have made a wanted answer as they lay, only the pencil ruled that out.
+fn is_pencil_to_blame(hint: GivenHint) -> Bool {
+  not solver.solve(hint.board, hint.wanted, limit: 1).is_empty()
 }

@@ -1,5 +1,5 @@
 // The pad that a guess is pencilled on, with its tally. Its other buttons are among the controls.
-import ../game/host
+import ../game/screen_reader { describe_pad_position }
 import ../rules/digits { all_digits }
 import ../rules/grid { Position }
 import ../session
@@ -27,7 +27,7 @@ pub view Pad(chosen: Position) {
     <p class="pad-tally" aria-live="polite" aria-atomic="true">
       <span>"{session.pencil.bar_count()} of {session.board.bar_count()} bars pencilled"</span>
       " "
-      <span class.tone-warning={@fit_count == 0}>{host.describe_fits(@fit_count)}</span>
+      <span class.tone-warning={@fit_count == 0}>{describe_fits(@fit_count)}</span>
     </p>
     <div class="digit-keys" role="group" aria-label="Digits">
       for digit in all_digits { <button on.click={session.write(digit)}>"{digit}"</button> }
@@ -35,19 +35,20 @@ pub view Pad(chosen: Position) {
   </section>
 }
 
+table describe_fits(count: Int) -> Text {
+  0    => "No true statement fits"
+  1    => "1 true statement fits"
+  else => "{count} true statements fit"
+}
+
 view PositionButton(position: Position, is_chosen: Bool) {
   live digit = session.pencil.digits[position]
   live clashes = session.pencil.clashes(session.board, position)
-  live state = if @digit is some(digit) {
-    host.describe_pencilled(digit, @clashes)
-  } else {
-    "Blank"
-  }
 
   <button
     id="position-{position + 1}"
     class.clashing={@clashes}
-    aria-label="Position {position + 1}. {@state}"
+    aria-label={describe_pad_position(session.board, session.pencil, position)}
     aria-pressed={is_chosen}
     on.click={session.choose(position)}
   >

@@ -1,6 +1,6 @@
 // The cabinet, its empty digits, what's pencilled on each, and the digits that it could still
 // become.
-import ../game/host { describe_pencilled }
+import ../game/screen_reader { describe_digit }
 import ../game/vector { Vector }
 import ../rules/board { Board }
 import ../rules/digits { Bar, Digit, all_digits, form }
@@ -121,14 +121,13 @@ view Place(board: Board, pencil: Pencil, position: Position, columns: Int) {
   live candidates = board.candidates(position)
   live pencilled = pencil.digits[position]
   live clashes = pencil.clashes(board, position)
-  live note = if @pencilled is some(digit) { ". {describe_pencilled(digit, @clashes)}" } else { "" }
 
   <g
     class="place"
     class.whole={@shown is not none}
     class.broken={@shown is none and board.placed_count() == board.wires.size}
     role="img"
-    aria-label="Digit {position + 1} {describe(@shown, @candidates)}{@note}"
+    aria-label={describe_digit(board, pencil, position)}
     transform="translate({left_of(position)} 0)"
   >
     <path class="sockets" d={bars_path(Bar.all, bar_length)}/>
@@ -142,12 +141,6 @@ view Place(board: Board, pencil: Pencil, position: Position, columns: Int) {
       />
     }
   </g>
-}
-
-fn describe(shown: Digit?, candidates: [Digit]) -> Text {
-  others = candidates.filter(digit => shown != digit).map(digit => "{digit}").join(", ")
-  digit = shown else return "could become {others}"
-  if others.is_empty() { "is {digit}" } else { "is {digit}, and could become {others}" }
 }
 
 view Stencil(digit: Digit, clashes: Bool) {

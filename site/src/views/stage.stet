@@ -1,6 +1,6 @@
 // The drawing that the game is played on, and what the pointer does there.
 import extra/gestures
-import ../game/host { describe_piece }
+import ../game/screen_reader { describe_piece }
 import ../game/vector { Vector }
 import ../rules/pencil { Pencil }
 import ../session { play }
