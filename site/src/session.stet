@@ -120,8 +120,8 @@ pub fn play(move: fn(edit Game)) {
   known_count = @start_over_count
   is_kept = @saved.change(it => {
     if it.record(this_round.number).start_over_count != known_count { return false }
-    it.note(this_round, after.board)
-    it.note_pencil(this_round, after.pencil)
+    it.record_board(this_round, after.board)
+    it.record_pencil(this_round, after.pencil)
     true
   })
 
@@ -138,7 +138,7 @@ pub fn give_hint() {
   if @is_won and hint.advice is :rub_out(_) { return }
   given = GivenHint { advice: hint.advice, board: @board, wanted }
   this_round = @round
-  @saved.change(it => it.note_hint(this_round, hint.toward))
+  @saved.change(it => it.record_hint(this_round, hint.toward))
   play(game => game.follow(hint.advice))
   @aside = host.on_hint(given, @round, @game)
 }

@@ -2,75 +2,9 @@
 import json { Json }
 import ../rules/board { Board }
 import ../rules/digits { Digit }
-import ../rules/grid { Spot }
 import ../rules/pencil { Pencil }
+import ./record { Record, Star }
 import ./rounds { Round, RoundNumber, show_length }
-
-pub table Star | label: Str     | meaning: Str {
-  won          | "Won"          | "Light up any true statement."
-  unaided      | "No hints"     | "Win the round before you take any hint in it."
-  complete     | "Every answer" | "Find all that the pieces can make."
-}
-
-// `found` has every answer that was ever made, as it's written, in the order that they were found.
-// `hinted` has those that can't earn "No hints". A hint before the first win puts one there, and
-// every answer that's found after such a hint joins it, since nobody can tell which of them it
-// helped with. The stars rest on those two, so starting over leaves them alone, and `found_again`
-// has the answers that have been made since.
-pub data Record is Json {
-  spots: List<Spot?> = [],
-  pencil: List<Digit?> = [],
-  found: List<Text> = [],
-  hinted: List<Text> = [],
-  has_found_all: Bool = false,
-  start_over_count: Size = 0,
-  found_again: List<Text> = [],
-}
-
-// The answers that count as found, in order. They're the only ones that the player may be shown.
-pub fn Record.face_up(self) -> read List<Text> {
-  if @start_over_count == 0 { @found } else { @found_again }
-}
-
-pub fn Record.has(self, star: Star) -> Bool {
-  match star {
-    :won => not @found.is_empty()
-    :unaided => @found.any(answer => not @hinted.has(answer))
-    :complete => @has_found_all
-  }
-}
-
-// Whether a hint came before the first win. A star that an earlier page gave all the same stands.
-fn Record.was_hinted_first(self) -> Bool { not @hinted.is_empty() and not @has(:unaided) }
-
-pub fn Record.star_count(self) -> Int { Star.all.count(star => @has(star)) }
-
-spec fn Record.has_each_answer(self, round: Round) -> Bool {
-  every answer in round.answers { @face_up().has(round.write(answer)) }
-}
-
-pub fn Record.unfound(self, round: Round) -> List<List<Digit>> {
-  claim every answer: List<Digit> {
-    result.has(answer) == (round.answers.has(answer) and not @face_up().has(round.write(answer)))
-  }
-
-  round.answers.filter(answer => not @face_up().has(round.write(answer)))
-}
-
-// Hints lead to a new answer, for as long as there is one.
-pub fn Record.wanted(self, round: Round) -> List<List<Digit>> {
-  claim result.is_empty() == round.answers.is_empty()
-
-  // None is left out, or a hint could take apart a board that's on the way to it.
-  claim every answer: List<Digit> {
-    result.has(answer)
-      == (round.answers.has(answer)
-        and (@has_each_answer(round) or not @face_up().has(round.write(answer))))
-  }
-
-  unfound = @unfound(round)
-  if unfound.is_empty() { round.answers } else { unfound }
-}
 
 pub type Progress { pub latest_round: RoundNumber = 1, records: Map<RoundNumber, Record> = Map() }
   // No star is ever taken away, nor an answer that one rests on.
@@ -92,7 +26,7 @@ pub type Progress { pub latest_round: RoundNumber = 1, records: Map<RoundNumber,
     }
   }
   // Nothing but a board that's recorded turns an answer face up.
-  claim every method except [note] {
+  claim every method except [record_board] {
     every number, now in @records {
       every answer in now.face_up() {
         (old @records).get(number) is some(was) and was.face_up().has(answer)
@@ -107,7 +41,7 @@ pub fn Progress.new() -> Progress { Progress {} }
 pub fn Progress.record(self, number: RoundNumber) -> Record { @records.get(number) else Record {} }
 
 // Keeps the board, and its answer if it has a new one.
-pub fn Progress.note(edit self, round: Round, board: Board) {
+pub fn Progress.record_board(edit self, round: Round, board: Board) {
   spec was = old @record(round.number)
   spec is_win = board.verdict() is :correct(_)
   claim @record(round.number).has(:won) == (was.has(:won) or is_win)
@@ -152,14 +86,11 @@ pub fn Progress.note(edit self, round: Round, board: Board) {
   edit record = @records.get_or_insert(round.number, Record {})
   record.spots = board.spots
   :correct(digits) = board.verdict() else return
-  answer = board.question.write(digits)
-  if record.was_hinted_first() and not record.hinted.has(answer) { record.hinted.push(answer) }
-  if not record.found.has(answer) { record.found.push(answer) }
-  if not record.face_up().has(answer) { record.found_again.push(answer) }
+  record.turn_face_up(board.question.write(digits))
   if record.unfound(round).is_empty() { record.has_found_all = true }
 }
 
-pub fn Progress.note_pencil(edit self, round: Round, pencil: Pencil) {
+pub fn Progress.record_pencil(edit self, round: Round, pencil: Pencil) {
   // Pencilling isn't a hint, and changes no star, answer or piece.
   claim @record(round.number) == Record { ..old @record(round.number), pencil: pencil.digits }
   claim every other: RoundNumber {
@@ -169,7 +100,9 @@ pub fn Progress.note_pencil(edit self, round: Round, pencil: Pencil) {
   @records.get_or_insert(round.number, Record {}).pencil = pencil.digits
 }
 
-pub fn Progress.note_hint(edit self, round: Round, toward: [Digit]) {
+// A hint counts only before the round's first win. No rule goes by `toward`, the answer that it led
+// to, which is there for the stored form's sake.
+pub fn Progress.record_hint(edit self, round: Round, toward: [Digit]) {
   spec was = old @record(round.number)
   claim @record(round.number).was_hinted_first() == (was.was_hinted_first() or not was.has(:won))
   claim every star: Star { @record(round.number).has(star) == was.has(star) }
@@ -182,8 +115,7 @@ pub fn Progress.note_hint(edit self, round: Round, toward: [Digit]) {
   }
 
   edit record = @records.get_or_insert(round.number, Record {})
-  answer = round.write(toward)
-  if not record.has(:won) and not record.hinted.has(answer) { record.hinted.push(answer) }
+  if not record.has(:won) { record.mark_hinted_first(round.write(toward)) }
 }
 
 // Empties the display, rubs out the pencil and turns every answer face down.
@@ -209,8 +141,7 @@ pub fn Progress.start_over(edit self, round: Round) {
   if edit @records.get(round.number) is some(record) {
     record.spots = []
     record.pencil = []
-    record.found_again = []
-    record.start_over_count += 1
+    record.turn_all_face_down()
   }
 }
 

@@ -6,10 +6,10 @@ test "each answer is kept once, and the record knows when there are no more" {
   round = Round(2)
   solutions = solver.solve(round.empty_board, true_statements(:two_rising))
   var progress = Progress {}
-  for index in [2, 0, 2] { progress.note(round, solutions[index].board) }
-  progress.note(round, round.empty_board)
+  for index in [2, 0, 2] { progress.record_board(round, solutions[index].board) }
+  progress.record_board(round, round.empty_board)
   expect progress.record(2).found == ["1 < 5", "1 < 2"] and not progress.record(2).has_found_all
-  progress.note(round, solutions[1].board)
+  progress.record_board(round, solutions[1].board)
   expect progress.record(2).has_found_all and progress.record(1) == Record {}
 }
 
@@ -24,7 +24,7 @@ test "saved spots that break the rules aren't placed" {
 
 test "a pencil is kept with its round, through a reload" {
   var progress = Progress()
-  progress.note_pencil(Round(1), pencil_of("0_7"))
+  progress.record_pencil(Round(1), pencil_of("0_7"))
   progress = json.decode_saved<Progress>(json.encode(progress))
   expect progress.pencil(Round(1)) == pencil_of("0_7")
   expect progress.pencil(Round(2)) == pencil_of("__")
@@ -57,8 +57,8 @@ test "progress from before there was a pencil keeps everything, and has nothing 
 test "a hint toward an answer that's already been found costs no star" {
   round = Round(3)
   var progress = Progress {}
-  progress.note(round, solver.solve(round.empty_board, round.answers)[0].board)
-  progress.note_hint(round, [3, 1, 2])
+  progress.record_board(round, solver.solve(round.empty_board, round.answers)[0].board)
+  progress.record_hint(round, [3, 1, 2])
   expect progress.record(3).star_count() == 3
 }
 
@@ -81,15 +81,15 @@ test "a round has \"No hints\" exactly when a win came before any hint" (steps: 
     match step {
       :hint(number, choice) => {
         round = rounds[number - 1]
-        progress.note_hint(round, round.answers[choice % round.answers.size])
+        progress.record_hint(round, round.answers[choice % round.answers.size])
         if not is_win_first.has(number) { is_win_first[number] = false }
       }
       :win(number, choice) => {
         round = rounds[number - 1]
-        progress.note(round, wins[number - 1][choice % round.answers.size].board)
+        progress.record_board(round, wins[number - 1][choice % round.answers.size].board)
         if not is_win_first.has(number) { is_win_first[number] = true }
       }
-      :clear(number) => progress.note(rounds[number - 1], rounds[number - 1].empty_board)
+      :clear(number) => progress.record_board(rounds[number - 1], rounds[number - 1].empty_board)
       :start_over(number) => progress.start_over(rounds[number - 1])
       :reload => progress = json.decode_saved<Progress>(json.encode(progress))
     }
@@ -104,7 +104,7 @@ test "\"Every answer\" is kept, though a round has answers that it didn't have w
   round = Round(2)
   var progress = Progress()
   progress.records[2] = Record { found: ["1 < 7"], has_found_all: true }
-  progress.note(round, solver.solve(round.empty_board, round.answers)[0].board)
+  progress.record_board(round, solver.solve(round.empty_board, round.answers)[0].board)
   expect progress.record(2).has(:complete)
 }
 
@@ -117,16 +117,16 @@ test "a round has \"Every answer\" exactly when all have been face up at once" (
   var face_up: List<List<Text>> = [[], []], is_complete = [false, false]
   for step in steps {
     match step {
-      :hint(number, _) => progress.note_hint(rounds[number - 1], rounds[number - 1].answers[0])
+      :hint(number, _) => progress.record_hint(rounds[number - 1], rounds[number - 1].answers[0])
       :win(number, choice) => {
         (index, which) = (number - 1, choice % written[number - 1].size)
-        progress.note(rounds[index], wins[index][which].board)
+        progress.record_board(rounds[index], wins[index][which].board)
         answer = written[index][which]
         if not found[index].has(answer) { found[index].push(answer) }
         if not face_up[index].has(answer) { face_up[index].push(answer) }
         if face_up[index].size == written[index].size { is_complete[index] = true }
       }
-      :clear(number) => progress.note(rounds[number - 1], rounds[number - 1].empty_board)
+      :clear(number) => progress.record_board(rounds[number - 1], rounds[number - 1].empty_board)
       :start_over(number) => {
         progress.start_over(rounds[number - 1])
         face_up[number - 1] = []
@@ -169,7 +169,7 @@ test "progress from before starting over has its answers face up, until their ro
 
 test "starting an encore over lists no more encores and no fewer, whether or not it was begun" {
   var progress = Progress()
-  progress.note_pencil(Round(20), pencil_of("6___"))
+  progress.record_pencil(Round(20), pencil_of("6___"))
   for number in [16, 20, 21] { progress.start_over(Round(number)) }
   expect progress.encores() == [16, 20]
 }
@@ -179,17 +179,17 @@ test "hints, answers and starting over are stored in the form that they've alway
   round = Round(2)
   wins = solver.solve(round.empty_board, round.answers)
   var progress = Progress()
-  for toward in [1, 1, 2] { progress.note_hint(round, round.answers[toward]) }
-  for index in [0, 1, 0] { progress.note(round, wins[index].board) }
-  progress.note(round, round.empty_board)
+  for toward in [1, 1, 2] { progress.record_hint(round, round.answers[toward]) }
+  for index in [0, 1, 0] { progress.record_board(round, wins[index].board) }
+  progress.record_board(round, round.empty_board)
   expect json.encode(progress)
     == `{"latest_round":1,"records":[[2,{"spots":[null,null,null],`
       + `"pencil":[],"found":["1 < 2","1 < 3"],"hinted":["1 < 3","1 < 5","1 < 2"],`
       + `"has_found_all":false,"start_over_count":0,"found_again":[]}]]}`
 
   progress.start_over(round)
-  for index in [2, 0, 2] { progress.note(round, wins[index].board) }
-  progress.note(round, round.empty_board)
+  for index in [2, 0, 2] { progress.record_board(round, wins[index].board) }
+  progress.record_board(round, round.empty_board)
   expect json.encode(progress)
     == `{"latest_round":1,"records":[[2,{"spots":[null,null,null],`
       + `"pencil":[],"found":["1 < 2","1 < 3","1 < 5"],"hinted":["1 < 3","1 < 5","1 < 2"],`

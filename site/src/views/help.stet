@@ -1,6 +1,6 @@
 // A dialog that explains the game.
 import widgets/shortcuts
-import ../game/progress { Star }
+import ../game/record { Star }
 import ../rules/digits { Bar, all_digits, form }
 import ../rules/wire { Wire }
 import ./controls { all_shortcuts }

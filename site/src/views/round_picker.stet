@@ -1,7 +1,7 @@
 // A dialog with every round of the show, and the encores so far.
 import icons { Icon }
 import widgets/dialog
-import ../game/progress { Star }
+import ../game/record { Star }
 import ../game/rounds { RoundNumber, show_length }
 import ../session
 import ./panel { Panel }

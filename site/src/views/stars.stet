@@ -1,5 +1,5 @@
 import icons { Icon }
-import ../game/progress { Record, Star }
+import ../game/record { Record, Star }
 
 // A round's three stars, small enough for a button.
 pub view Stars(record: Record) {
