@@ -4,6 +4,7 @@ import ./game/progress { Progress }
 import ./game/rounds
 import ./rules/hints
 import ./session
+import ./session/aside
 import ./sound { Speaker, WebAudio }
 import ./views/controls { Controls, handle_key }
 import ./views/stage { Stage }
@@ -25,8 +26,8 @@ view Page() {
     <title>"{rounds.title(session.round.number)} · Bent Wire Arithmetic"</title>
     <TopBar/>
     <Stage/>
-    <p class="remark tone-{session.remark.tone.name}" role="status">{session.remark.text}</p>
-    <p class="sr-only" role="status">{session.remark.unseen}</p>
+    <p class="remark tone-{aside.remark.tone.name}" role="status">{aside.remark.text}</p>
+    <p class="sr-only" role="status">{aside.remark.unseen}</p>
     <Controls/>
     <ConfirmDialog/>
   </main>

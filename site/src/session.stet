@@ -1,33 +1,30 @@
 // The page's state: the round in play, and what's saved.
 import router
-import storage
 import ./game/cues
-import ./game/game { Game, Work }
-import ./game/host { GivenHint, Remark }
-import ./game/progress { Progress }
+import ./game/game { Game }
+import ./game/host { GivenHint }
 import ./game/rounds { Round, RoundNumber }
 import ./rules/digits { Digit }
 import ./rules/grid { Position }
 import ./rules/hints
+import ./session/aside
+import ./session/saving
 import ./sound
-
-live saved = storage.slot("progress", Progress(), on.outside_change: follow_other_tab())
-pub live progress = @saved.value
 
 // The address names the round, so that one can be bookmarked or sent to a friend.
 live addressed: RoundNumber? = RoundNumber.of((router.query("round") else "").to_int() else 0)
 
-pub var round = Round(@addressed else @progress.latest_round)
-pub var game = Game(@progress.board(@round), @progress.pencil(@round))
+pub var round = Round(@addressed else saving.progress.latest_round)
+pub var game = Game(saving.progress.work(@round))
 
 // How often the round had been started over when `game` was made.
-var start_over_count = @progress.record(@round.number).start_over_count
+var start_over_count = saving.progress.record(@round.number).start_over_count
 
 // These change far less often than the game does during a drag.
 pub live board = @game.board
 pub live pencil = @game.pencil
 pub live is_won = @board.verdict() is :correct(_)
-pub live record = @progress.record(@round.number)
+pub live record = saving.progress.record(@round.number)
 
 // The board that's played, and so the one that's recorded, is the round's own.
 tested claim @board.question == @round.empty_board.question
@@ -35,7 +32,8 @@ tested claim @board.question == @round.empty_board.question
 
 // A move saves the whole board and pencil, so it has to start from those that are saved, whoever
 // saved them.
-tested claim @game.settled == @progress.board(@round) and @pencil == @progress.pencil(@round)
+tested claim @game.settled == saving.progress.board(@round)
+  and @pencil == saving.progress.pencil(@round)
 
 // No game outlasts a start over, or its Undo could bring an answer back.
 tested claim @start_over_count == @record.start_over_count
@@ -52,44 +50,25 @@ tested claim if @chosen is some(position) {
   position < @board.question.digit_count() and @game.selected is none and not @is_won
 }
 
-// Something that the host says in place of the usual remark, until the next move.
-var aside: Remark? = if @saved.is_unreadable { host.progress_lost } else { none }
-pub live remark = @aside else host.remark(@game)
-
 pub fn address_of(number: RoundNumber) -> Href { "?round={number}" }
 
 task follow_address {
   restart on @addressed
 
   number = @addressed else return router.replace(address_of(@round.number))
-  @saved.change(it => it.latest_round = number)
+  saving.save_latest_round(number)
   if number == @round.number { return }
   close_pad()
   @round = Round(number)
   start_from_saved()
 }
 
-// A tab that's frozen in the background isn't told what the others save.
-task catch_up_on_return {
-  loop {
-    await Window.wait_for(["focus"])
-    @saved.read_again()
-  }
-}
-
-fn follow_other_tab() {
-  kept = Work { board: @progress.board(@round), pencil: @progress.pencil(@round) }
-
-  // Starting over may leave an empty display as it was, so it has to be told by its count.
-  if kept != @game.work() or was_started_over() { start_from_saved() }
-}
-
-fn was_started_over() -> Bool { @record.start_over_count != @start_over_count }
+pub fn was_started_over() -> Bool { @record.start_over_count != @start_over_count }
 
 // This forgets the moves to undo, since they led to some other board.
-fn start_from_saved() {
-  @game = Game(@progress.board(@round), @progress.pencil(@round))
-  @aside = none
+pub fn start_from_saved() {
+  @game = Game(saving.progress.work(@round))
+  aside.expire(:replaced)
   if @is_won or was_started_over() { close_pad() }
   @start_over_count = @record.start_over_count
 }
@@ -98,34 +77,19 @@ pub live can_start_over =
   @game.settled.placed_count() > 0 or not @pencil.is_blank() or not @record.face_up().is_empty()
 
 pub fn start_over() {
-  this_round = @round
-  @saved.change(it => it.start_over(this_round))
+  saving.save_start_over(@round)
   start_from_saved()
 }
 
 // Every move is made through this.
 pub fn play(move: fn(edit Game)) {
   before = @game.work()
-  arrangement = @game.arrangement()
   move(edit @game)
   if @game.selected is not none or @is_won { close_pad() }
-
-  // Selecting a piece comes here too, and that warning has to outlast it.
-  if @aside != host.progress_lost or @game.arrangement() != arrangement { @aside = none }
-  (this_round, after) = (@round, @game.work())
+  aside.expire(:played)
+  after = @game.work()
   if after == before { return }
-  @aside = none
-
-  // A tab may move before it hears of another's start over, and that move belongs to the old game.
-  known_count = @start_over_count
-  is_kept = @saved.change(it => {
-    if it.record(this_round.number).start_over_count != known_count { return false }
-    it.record_board(this_round, after.board)
-    it.record_pencil(this_round, after.pencil)
-    true
-  })
-
-  if not is_kept { return start_from_saved() }
+  if not saving.save_move(@round, after, @start_over_count) { return start_from_saved() }
   if after.board != before.board { sound.play(cues.tune(before.board, after.board)) }
 }
 
@@ -137,16 +101,15 @@ pub fn give_hint() {
   // Giving up a drag can put a win back, and a digit mustn't go while its stencil is hidden.
   if @is_won and hint.advice is :rub_out(_) { return }
   given = GivenHint { advice: hint.advice, board: @board, wanted }
-  this_round = @round
-  @saved.change(it => it.record_hint(this_round, hint.toward))
+  saving.save_hint(@round, hint.toward)
   play(game => game.follow(hint.advice))
-  @aside = host.on_hint(given, @round, @game)
+  aside.reply(host.on_hint(given, @round, @game))
 }
 
 pub fn step(is_forward: Bool) {
   var has_room = true
   play(game => has_room = game.step(is_forward))
-  if not has_room { @aside = host.no_room }
+  if not has_room { aside.reply(host.no_room) }
 }
 
 // The focus stays behind when a hint, Escape or Undo changes which piece is selected.

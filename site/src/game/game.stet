@@ -55,9 +55,10 @@ pub spec fn Game.is_in_step(self) -> Bool {
   @selected is not none and @aim is not none and @board.differs_only_in(@settled, @selected)
 }
 
-pub fn Game.new(board: Board, pencil: Pencil) -> Game {
-  claim result.is_in_step() and result.board == board and result.pencil == pencil
+pub fn Game.new(work: Work) -> Game {
+  claim result.is_in_step() and result.board == work.board and result.pencil == work.pencil
 
+  Work { board, pencil } = work
   Game { board, pencil, poses: List.filled(board.wires.size, Pose {}), settled: board }
 }
 
@@ -78,9 +79,13 @@ pub fn Game.whereabouts(self, piece: Int) -> Whereabouts {
   if @is_dragging() { :dragged(aim) } else { :loose(aim) }
 }
 
-// How each piece lies and where, on the display or off it.
-pub fn Game.arrangement(self) -> List<(Pose, Whereabouts)> {
-  List.filled_by(@board.wires.size, piece => (@pose(piece), @whereabouts(piece)))
+// Whether every piece lies in the tray as it was dealt, with nothing pencilled.
+pub fn Game.is_as_dealt(self) -> Bool {
+  for piece in 0..@board.wires.size {
+    if @whereabouts(piece) is not :in_tray or @pose(piece) != Pose {} { return false }
+  }
+
+  @pencil.is_blank()
 }
 
 // The spot that the selected piece would take if it were let go now.

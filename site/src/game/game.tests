@@ -5,7 +5,9 @@ import ../rules/statements { true_statements }
 fn place(x: F64, y: F64) -> Vector { Vector { x, y } }
 
 // A corner, a 7 and another corner, for a display of two digits.
-fn new_game() -> Game { Game(board_of(:two_rising, "RD RDD RD"), pencil_of("__")) }
+fn new_game() -> Game {
+  Game(Work { board: board_of(:two_rising, "RD RDD RD"), pencil: pencil_of("__") })
+}
 
 fn Game.drag(edit self, piece: Int, to: Vector) {
   @pick_up(piece, place(0.0, 12.0))
@@ -236,7 +238,7 @@ test "after any moves, no piece is stuck in the air, and undo leads back to the 
 test "Undo and Redo step through just the boards and pencils that the moves have left" (
   moves: List<Move>,
 ) {
-  var game = Game(board_of(:two_rising, "RrDD UR LD"), pencil_of("__"))
+  var game = Game(Work { board: board_of(:two_rising, "RrDD UR LD"), pencil: pencil_of("__") })
   var works: List<Work> = [game.work()], current = 0
   for move in moves {
     game.make(move)
@@ -253,4 +255,19 @@ test "Undo and Redo step through just the boards and pencils that the moves have
     expect game.work() == works[current]
     expect game.can_undo() == (current > 0) and game.can_redo() == (current < works.size - 1)
   }
+}
+
+test "a game is as it was dealt until a piece is turned, flipped or moved, or a digit is pencilled" {
+  var game = new_game()
+  game.select(0)
+  expect game.is_as_dealt()
+  match each("turn", "flip", "pick up", "step", "pencil") {
+    "turn" => game.turn()
+    "flip" => game.flip()
+    "pick up" => game.pick_up(0, place(0.0, 12.0))
+    "step" => _ = game.step(true)
+    else => game.write(0, 1)
+  }
+
+  expect not game.is_as_dealt()
 }

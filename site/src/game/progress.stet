@@ -3,6 +3,7 @@ import json { Json }
 import ../rules/board { Board }
 import ../rules/digits { Digit }
 import ../rules/pencil { Pencil }
+import ./game { Work }
 import ./record { Record, Star }
 import ./rounds { Round, RoundNumber, show_length }
 
@@ -161,6 +162,10 @@ pub fn Progress.encores(self) -> List<RoundNumber> {
 
   numbers.push(fresh)
   numbers.sorted()
+}
+
+pub fn Progress.work(self, round: Round) -> Work {
+  Work { board: @board(round), pencil: @pencil(round) }
 }
 
 // The board as it was left. Saved spots are placed by the rules like any others, so those that

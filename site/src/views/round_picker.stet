@@ -4,6 +4,7 @@ import widgets/dialog
 import ../game/record { Star }
 import ../game/rounds { RoundNumber, show_length }
 import ../session
+import ../session/saving
 import ./panel { Panel }
 import ./stars { Stars }
 
@@ -13,7 +14,7 @@ const act_length = show_length / acts.size
 pub view RoundPicker(on.close) {
   <Panel title="Pick a round" on.close={on.close()}>
     <p class="tally">
-      "You have {session.progress.show_star_count()} of the show’s {show_length * Star.all.size} stars."
+      "You have {saving.progress.show_star_count()} of the show’s {show_length * Star.all.size} stars."
     </p>
     <StartOver on.done={on.close()}/>
     for act, name in acts key act {
@@ -26,7 +27,7 @@ pub view RoundPicker(on.close) {
     }
     <h3>"Encores"</h3>
     <div class="tiles">
-      for number in session.progress.encores() { <Tile number={number} on.pick={on.close()}/> }
+      for number in saving.progress.encores() { <Tile number={number} on.pick={on.close()}/> }
     </div>
   </Panel>
 }
@@ -65,7 +66,7 @@ view StartOver(on.done) {
 }
 
 view Tile(number: RoundNumber, on.pick) {
-  live record = session.progress.record(number)
+  live record = saving.progress.record(number)
   live question = rounds.question_of(number)
 
   <a
