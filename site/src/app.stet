@@ -5,6 +5,7 @@ import ./game/rounds
 import ./rules/hints
 import ./session
 import ./session/aside
+import ./session/hinting
 import ./sound { Speaker, WebAudio }
 import ./views/controls { Controls, handle_key }
 import ./views/stage { Stage }
@@ -13,9 +14,9 @@ import ./views/top_bar { TopBar }
 with Speaker = WebAudio {}
 
 // There's no way to a hint but the one that records it.
-claim never uses hints.hint except [session.give_hint]
-claim never uses hints.hint_with except [session.give_hint]
-claim never uses Game.follow except [session.give_hint]
+claim never uses hints.hint except [hinting.give_hint]
+claim never uses hints.hint_with except [hinting.give_hint]
+claim never uses Game.follow except [hinting.give_hint]
 
 // Starting over can't be undone, so it takes a yes.
 claim before session.start_over() { dialog.confirm returned true }

@@ -5,6 +5,7 @@ import widgets/floating { Placement }
 import widgets/menus { Popover }
 import ../game/rounds
 import ../session { play }
+import ../session/address { address_of }
 import ./stars { StarList }
 
 live found = session.record.face_up()
@@ -70,7 +71,7 @@ pub view Applause() {
       if @left_count > 0 {
         <button on.click={play(game => game.find_another())}>"Find another"</button>
       }
-      <a class="button primary" href={session.address_of(@next)}>
+      <a class="button primary" href={address_of(@next)}>
         "On to {rounds.title(@next).lower_ascii()}"
         <Icon name={icons.arrow_right}/>
       </a>

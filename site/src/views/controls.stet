@@ -3,6 +3,8 @@ import icons { Drawing, Icon }
 import widgets/shortcuts { Keys }
 import ../rules/digits { Digit }
 import ../session { play }
+import ../session/hinting
+import ../session/pencilling
 import ./pad
 import ./stage
 
@@ -44,9 +46,9 @@ fn is_available(command: Command) -> Bool {
     :redo => game.can_redo()
     :clear => game.board.placed_count() > 0
     :hint | :pencil => not session.is_won
-    :next_position | :previous_position | :close_pad => session.is_pad_open
-    :blank => session.chosen is some(position) and game.pencil.digits[position] is not none
-    :rub_out_all => session.is_pad_open and not game.pencil.is_blank()
+    :next_position | :previous_position | :close_pad => pencilling.is_pad_open
+    :blank => pencilling.chosen is some(position) and game.pencil.digits[position] is not none
+    :rub_out_all => pencilling.is_pad_open and not game.pencil.is_blank()
   }
 }
 
@@ -61,20 +63,20 @@ fn run(command: Command) {
     :undo => play(game => game.undo())
     :redo => play(game => game.redo())
     :clear => play(game => game.clear())
-    :hint => session.give_hint()
-    :pencil if not session.is_pad_open => {
-      session.open_pad()
+    :hint => hinting.give_hint()
+    :pencil if not pencilling.is_pad_open => {
+      pencilling.open_pad()
       pad.focus_chosen()
     }
     :pencil | :close_pad => {
-      session.close_pad()
+      pencilling.close_pad()
       Window.focus("command-pencil")
     }
     :next_position | :previous_position => {
-      session.choose_neighbor(command == :next_position)
+      pencilling.choose_neighbor(command == :next_position)
       pad.focus_chosen()
     }
-    :blank => session.write(none)
+    :blank => pencilling.write(none)
     :rub_out_all => play(game => game.rub_out_all())
   }
 }
@@ -88,8 +90,8 @@ pub fn handle_key(event: KeyEvent) {
   // If Escape is held, its first press may have been to close a dialog.
   if keys == "escape" and event.repeat { return }
   if keys.parse_digits(10) is some(number) {
-    if session.is_pad_open {
-      session.write(Digit(number))
+    if pencilling.is_pad_open {
+      pencilling.write(Digit(number))
       pad.focus_chosen()
     } else if 1 <= number <= session.board.wires.size {
       play(game => game.select(number - 1))
@@ -103,7 +105,7 @@ pub fn handle_key(event: KeyEvent) {
 
 pub view Controls() {
   <div class="controls">
-    if session.is_pad_open {
+    if pencilling.is_pad_open {
       <div role="group" aria-label="The pencil">
         for command in [Command.blank, :rub_out_all, :close_pad] { <Control command={command}/> }
       </div>
@@ -122,7 +124,7 @@ view Control(command: Command) {
   <button
     id="command-{command.name}"
     disabled={not is_available(command)}
-    aria-expanded={if command == :pencil { session.is_pad_open }}
+    aria-expanded={if command == :pencil { pencilling.is_pad_open }}
     on.click={run(command)}
   >
     if command.icon is some(icon) { <Icon name={icon}/> }

@@ -3,10 +3,11 @@ import ../game/screen_reader { describe_pad_position }
 import ../rules/digits { all_digits }
 import ../rules/grid { Position }
 import ../session
+import ../session/pencilling
 
 // Has the focus follow the chosen position, so that a screen reader says where the pencil is.
 pub fn focus_chosen() {
-  if session.chosen is some(position) { Window.focus("position-{position + 1}") }
+  if pencilling.chosen is some(position) { Window.focus("position-{position + 1}") }
 }
 
 pub view Pad(chosen: Position) {
@@ -30,7 +31,9 @@ pub view Pad(chosen: Position) {
       <span class.tone-warning={@fit_count == 0}>{describe_fits(@fit_count)}</span>
     </p>
     <div class="digit-keys" role="group" aria-label="Digits">
-      for digit in all_digits { <button on.click={session.write(digit)}>"{digit}"</button> }
+      for digit in all_digits {
+        <button on.click={pencilling.write(digit)}>"{digit}"</button>
+      }
     </div>
   </section>
 }
@@ -50,7 +53,7 @@ view PositionButton(position: Position, is_chosen: Bool) {
     class.clashing={@clashes}
     aria-label={describe_pad_position(session.board, session.pencil, position)}
     aria-pressed={is_chosen}
-    on.click={session.choose(position)}
+    on.click={pencilling.choose(position)}
   >
     if @digit is some(digit) { "{digit}" }
   </button>

@@ -4,6 +4,7 @@ import widgets/dialog
 import ../game/record { Star }
 import ../game/rounds { RoundNumber, show_length }
 import ../session
+import ../session/address { address_of }
 import ../session/saving
 import ./panel { Panel }
 import ./stars { Stars }
@@ -72,7 +73,7 @@ view Tile(number: RoundNumber, on.pick) {
   <a
     class="tile"
     class.solved={@record.has(:won)}
-    href={session.address_of(number)}
+    href={address_of(number)}
     aria-current={if number == session.round.number { "page" }}
     on.click={on.pick()}
   >

@@ -4,6 +4,7 @@ import ../game/screen_reader { describe_piece }
 import ../game/vector { Vector }
 import ../rules/pencil { Pencil }
 import ../session { play }
+import ../session/pencilling
 import ./answers { Applause }
 import ./layout { Layout, ring_radius }
 import ./pad { Pad }
@@ -93,7 +94,7 @@ fn tapped_piece(event: PointerEvent, grabbed: Int?) -> Int? {
   }
 
   // The pad hides the tray.
-  near.first_where(piece => not session.is_pad_open or session.board.spots[piece] is not none)
+  near.first_where(piece => not pencilling.is_pad_open or session.board.spots[piece] is not none)
 }
 
 // A finger on a piece drags it, and anywhere else it may scroll the page.
@@ -129,7 +130,7 @@ fn end_press(event: PointerEvent) {
 fn tap_stage(place: Vector) {
   play(game => game.tap_stage(place))
   if position_at(session.game, @layout, @layout.to_stage(place)) is some(position) {
-    session.choose(position)
+    pencilling.choose(position)
   }
 }
 
@@ -160,7 +161,7 @@ pub view Stage() {
         id="stage"
         class.won={session.is_won}
         class.dragging={session.game.is_dragging()}
-        class.pencilling={session.is_pad_open}
+        class.pencilling={pencilling.is_pad_open}
         viewBox="0 0 {@layout.width} {@layout.height()}"
         role="group"
         aria-label="The display and its pieces"
@@ -175,7 +176,7 @@ pub view Stage() {
         <Scoreboard
           board={session.board}
           pencil={@stencilled}
-          chosen={session.chosen}
+          chosen={pencilling.chosen}
           layout={@layout}
         />
         <Tray/>
@@ -187,7 +188,7 @@ pub view Stage() {
           <Applause/>
         </div>
       }
-      if session.chosen is some(position) {
+      if pencilling.chosen is some(position) {
         <div class="under-display" style.top="{100.0 * @layout.cabinet_height / @layout.height()}%">
           <Pad chosen={position}/>
         </div>
