@@ -8,6 +8,7 @@ import ./session/aside
 import ./session/hinting
 import ./sound { Speaker, WebAudio }
 import ./views/controls { Controls, handle_key }
+import ./views/focus
 import ./views/stage { Stage }
 import ./views/top_bar { TopBar }
 
@@ -22,8 +23,13 @@ claim never uses Game.follow except [hinting.give_hint]
 claim before session.start_over() { dialog.confirm returned true }
 claim never uses Progress.start_over except [session.start_over]
 
+fn hear_key(event: KeyEvent) {
+  focus.hear_key(event)
+  handle_key(event)
+}
+
 view Page() {
-  <main class="studio dark" on.keydown={handle_key(event)}>
+  <main class="studio dark" on.keydown={hear_key(event)}>
     <title>"{rounds.title(session.round.number)} · Bent Wire Arithmetic"</title>
     <TopBar/>
     <Stage/>

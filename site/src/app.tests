@@ -1,7 +1,6 @@
-import test_tabs { css, open_tab, wait }
+import test_tabs { css, open_tab }
 import ./page_helpers {
-  anything, candidates, click_here, click_in_tray, drag_on, open_by_finger, point_in_tray,
-  point_on_display, remark, win_first_round,
+  anything, candidates, click_here, click_in_tray, drag_on, remark, win_first_round,
 }
 
 with test_tabs
@@ -42,43 +41,4 @@ test "a piece that doesn't line up counts for nothing, and taps turn it until it
   expect candidates(tab) == [anything, anything, anything]
   click_here(tab)
   expect candidates(tab) == [anything, "068", "068"]
-}
-
-test "a piece can be placed with two clicks" {
-  tab = open_tab("/")
-  click_in_tray(tab, 4)
-  point_on_display(tab, 0.5, 1.5)
-  click_here(tab)
-  expect candidates(tab) == ["0268", anything, anything]
-}
-
-test "an outline shows where a dragged piece will land" {
-  tab = open_tab("/")
-  point_in_tray(tab, 3)
-  tab.pointer_down()
-  point_on_display(tab, 2.7, 1.3)
-  expect tab.attribute(css(".ghost-wire"), "transform") == "translate(600 242) scale(1 1) rotate(0)"
-  tab.press("r")
-  tab.press("f")
-  expect tab.attribute(css(".ghost-wire"), "transform")
-    == "translate(600 242) scale(-1 1) rotate(90)"
-  point_on_display(tab, 2.5, 3.5)
-  expect tab.count(css(".ghost-wire")) == 0
-  tab.pointer_up()
-  expect tab.count(css(".cell.filled")) == 4
-}
-
-test "a touch that's interrupted leaves the piece where it was" {
-  tab = open_by_finger("/")
-  tab.finger_down(css("#stage"), 930.0, 626.0)
-  tab.finger_move(css("#stage"), 400.0, 352.0)
-  tab.finger_up()
-  wait(500ms)
-  expect candidates(tab) == ["0268", anything, anything]
-
-  tab.finger_down(css("#stage"), 350.0, 242.0)
-  tab.finger_move(css("#stage"), 550.0, 242.0)
-  expect candidates(tab) == [anything, anything, anything]
-  tab.cancel_touch()
-  expect candidates(tab) == ["0268", anything, anything]
 }

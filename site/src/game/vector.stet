@@ -33,12 +33,6 @@ pub fn Vector.distance_from(self, line: [Vector]) -> F64 {
   least
 }
 
-pub data Rectangle { x: F64, y: F64, width: F64, height: F64 }
-
-pub fn Rectangle.has(self, point: Vector) -> Bool {
-  @x <= point.x <= @x + @width and @y <= point.y <= @y + @height
-}
-
 // The smallest upright box that holds some points.
 pub data Bounds { center: Vector, longest_side: F64 }
 

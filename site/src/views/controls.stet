@@ -6,7 +6,6 @@ import ../session { play }
 import ../session/hinting
 import ../session/pencilling
 import ./pad
-import ./stage
 
 pub table Command   | label: Str                  | keys: Keys    | icon: Drawing? {
   turn              | "Turn"                      | "r"           | icons.rotate_cw
@@ -85,7 +84,6 @@ fn run(command: Command) {
 // the tray.
 pub fn handle_key(event: KeyEvent) {
   keys = shortcuts.keys_of(event) else return
-  if keys is "tab" | "shift+tab" { return stage.hear_tab_key() }
 
   // If Escape is held, its first press may have been to close a dialog.
   if keys == "escape" and event.repeat { return }

@@ -1,5 +1,5 @@
 // Where things go on the stage, in the units of its viewBox.
-import ../game/vector { Rectangle, Vector, bounds }
+import ../game/vector { Vector, bounds }
 import ../rules/board { Board }
 import ../rules/grid { digit_pitch }
 
@@ -16,6 +16,12 @@ const tray_gap = 26.0
 
 // How far the box that chooses a position for the pad reaches past its bars.
 const chooser_margin = 44.0
+
+pub data Rectangle { x: F64, y: F64, width: F64, height: F64 }
+
+pub fn Rectangle.has(self, point: Vector) -> Bool {
+  @x <= point.x <= @x + @width and @y <= point.y <= @y + @height
+}
 
 pub data Layout {
   width: F64,

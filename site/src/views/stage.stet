@@ -1,38 +1,19 @@
-// The drawing that the game is played on, and what the pointer does there.
-import extra/gestures
+// The drawing that the game is played on. It passes its events on to pointer.stet and focus.stet.
 import ../game/screen_reader { describe_piece }
-import ../game/vector { Vector }
 import ../rules/pencil { Pencil }
-import ../session { play }
+import ../session
 import ../session/pencilling
 import ./answers { Applause }
+import ./focus
 import ./layout { Layout, ring_radius }
 import ./pad { Pad }
 import ./piece { Ghost, Piece }
+import ./pointer
 import ./scoreboard { Scoreboard }
 import ./sparks { Sparks }
-import ./targets { pieces_at, position_at }
 import ./tube { Haze }
 
-// How far above a finger a piece is carried, in half bars.
-const finger_rise = 2.2
-
-// A press that hasn't yet turned out to be a drag. A drag takes the piece that the browser says was
-// pressed, and a tap the one that it fell on.
-data Press { grabbed: Int?, tapped: Int?, place: Vector }
-
 var is_upright = window_is_upright()
-var pointers = gestures.Pointers()
-var press: Press? = none
-
-// A piece sets this as a press bubbles up from it to the stage.
-var pressed_piece: Int? = none
-
-// The piece that the browser may give the focus to unasked. It gives it back to the one that last
-// had it, when the window returns or a dialog closes. It also gives it to the one that gets a
-// mousedown, which after a finger's tap can be any that's near.
-var expected_focus: Int? = none
-
 live layout = Layout(session.board, @is_upright)
 
 // A winning display hides the pencil, from a screen reader too.
@@ -50,106 +31,6 @@ task follow_window {
   }
 }
 
-// A button that's let go in another window may never be reported.
-task let_go_on_leaving {
-  loop {
-    await Window.wait_for(["blur"])
-    interrupt()
-  }
-}
-
-// Back can change the round while a button is down, and the pressed piece goes with it.
-task let_go_between_rounds {
-  restart on session.round.number
-
-  interrupt()
-}
-
-fn on_grid(event: PointerEvent) -> Vector {
-  @layout.to_grid(Vector { x: event.x, y: event.y }.times(@layout.width / event.width))
-}
-
-// Only the latest pointer is followed, so a second finger interrupts the first.
-fn begin_press(event: PointerEvent) {
-  grabbed = @pressed_piece.take()
-  interrupt()
-  tapped = tapped_piece(event, grabbed)
-  if event.button == 0 {
-    @pointers.press(event)
-    @press = Press { grabbed, tapped, place: on_grid(event) }
-  } else if event.button == 2 and tapped is not none {
-    play(game => {
-      game.select(tapped)
-      game.flip()
-    })
-  }
-}
-
-fn tapped_piece(event: PointerEvent, grabbed: Int?) -> Int? {
-  near = pieces_at(session.game, @layout, @layout.to_stage(on_grid(event)))
-
-  // A screen reader presses a piece as a mouse would, but in the middle of its box, off its wire.
-  if not (event.touch or event.pen) and grabbed is some(piece) and not near.has(piece) {
-    return piece
-  }
-
-  // The pad hides the tray.
-  near.first_where(piece => not pencilling.is_pad_open or session.board.spots[piece] is not none)
-}
-
-// A finger on a piece drags it, and anywhere else it may scroll the page.
-fn is_holding_piece() -> Bool { @press?.grabbed is not none }
-
-fn follow_pointer(event: PointerEvent) {
-  if @pointers.move(event) is none { return }
-  if @press.take() is some(start) and start.grabbed is some(piece) {
-    play(
-      game => game.pick_up(piece, start.place, rise: if event.touch { finger_rise } else { 0.0 })
-    )
-  }
-
-  place = on_grid(event)
-  play(game => game.drag_to(place))
-}
-
-fn end_press(event: PointerEvent) {
-  is_tap = @pointers.lift(event)
-  if @pointers.count() > 0 { return }
-  match @press.take() {
-    some(Press { tapped: some(piece), .. }) if is_tap => {
-      play(game => game.tap_piece(piece))
-
-      // A touch that's kept from scrolling doesn't move the focus by itself.
-      if event.touch { Window.focus("piece-{piece + 1}") }
-    }
-    some(tap) if is_tap => tap_stage(tap.place)
-    else => play(game => game.drop())
-  }
-}
-
-fn tap_stage(place: Vector) {
-  play(game => game.tap_stage(place))
-  if position_at(session.game, @layout, @layout.to_stage(place)) is some(position) {
-    pencilling.choose(position)
-  }
-}
-
-fn interrupt() {
-  @pointers = gestures.Pointers()
-  @press = none
-  if session.game.is_dragging() { play(game => game.cancel_drag()) }
-}
-
-// The focus selects a piece only when the player has moved it there, as with Tab. During a press,
-// selecting is up to the tap or the drag.
-fn take_focus(piece: Int) {
-  if @expected_focus != piece and @press is none { play(game => game.select(piece)) }
-  @expected_focus = piece
-}
-
-// Wherever the focus goes next is the player's choice, even if it's where it last was.
-pub fn hear_tab_key() { @expected_focus = none }
-
 pub view Stage() {
   <div
     class="stage-area"
@@ -165,11 +46,11 @@ pub view Stage() {
         viewBox="0 0 {@layout.width} {@layout.height()}"
         role="group"
         aria-label="The display and its pieces"
-        on.pointerdown={begin_press(event)}
-        on.touchstart={if is_holding_piece() { event.prevent_default() }}
-        on.pointermove={follow_pointer(event)}
-        on.pointerup={end_press(event)}
-        on.pointercancel={interrupt()}
+        on.pointerdown={pointer.begin_press(event, @layout)}
+        on.touchstart={if pointer.is_holding_piece() { event.prevent_default() }}
+        on.pointermove={pointer.follow(event, @layout)}
+        on.pointerup={pointer.end_press(event, @layout)}
+        on.pointercancel={pointer.interrupt()}
         on.contextmenu={event.prevent_default()}
       >
         <Haze/>
@@ -211,7 +92,7 @@ view Tray() {
       width={cell.width}
       height={cell.height}
       rx="20"
-      on.pointerdown={if is_filled { @pressed_piece = piece }}
+      on.pointerdown={if is_filled { pointer.hear_press_on(piece) }}
     />
   }
 }
@@ -234,9 +115,9 @@ view Pieces() {
       tabindex="0"
       aria-label={describe_piece(session.game, piece)}
       aria-pressed={session.game.selected == piece}
-      on.pointerdown={@pressed_piece = piece}
-      on.mousedown={@expected_focus = piece}
-      on.focus={take_focus(piece)}
+      on.pointerdown={pointer.hear_press_on(piece)}
+      on.mousedown={focus.hear(:mouse_down_on(piece))}
+      on.focus={focus.hear(:came_to(piece))}
       on.keydown.enter={session.step_or_select(piece)}
       on.keydown.space.prevent={session.step_or_select(piece)}
     />
@@ -250,7 +131,7 @@ view Pieces() {
       cx={middle.x}
       cy={middle.y}
       r={ring_radius}
-      on.pointerdown={@pressed_piece = piece}
+      on.pointerdown={pointer.hear_press_on(piece)}
     />
   }
 }

@@ -10,8 +10,22 @@ import ./outlines { center_line }
 // is half a bar from the nearest, and has to be left for the pad and for placing a piece.
 const tap_reach = 0.3 * bar_length
 
-// The pieces that a tap here could be on. The first is the one that it's taken for.
-pub fn pieces_at(game: Game, layout: Layout, point: Vector) -> List<Int> {
+// `sent_to` is the piece that the browser handed the press to.
+pub data Tap { point: Vector, sent_to: Int?, is_by_mouse: Bool }
+
+// The one piece that a tap or a right-click acts on, if there is one.
+pub fn tapped_piece(game: Game, layout: Layout, tap: Tap, is_pad_open: Bool) -> Int? {
+  near = pieces_near(game, layout, tap.point)
+
+  // A screen reader presses a piece as a mouse would, but in the middle of its box, off its wire.
+  if tap.is_by_mouse and tap.sent_to is some(piece) and not near.has(piece) { return piece }
+
+  // The pad hides the tray.
+  near.first_where(piece => not is_pad_open or game.board.spots[piece] is not none)
+}
+
+// The pieces that are within a tap's reach of this point, nearest first.
+fn pieces_near(game: Game, layout: Layout, point: Vector) -> List<Int> {
   var near = List<(Int, F64)>()
 
   // Two links can share a gap, and then the later piece is on top.
