@@ -1,5 +1,9 @@
 @import "stet/look";
 @import "./styles/studio.css";
+@import "./styles/stage.css";
+@import "./styles/remark.css";
+@import "./styles/buttons.css";
+@import "./styles/sideways.css";
 @import "./styles/scoreboard.css";
 @import "./styles/pieces.css";
 @import "./styles/answers.css";

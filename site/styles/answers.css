@@ -82,10 +82,11 @@
 
 .won .cell { opacity: 0; }
 
+/* stage.css keeps room for this, and has the sizes that it goes by. */
 .applause {
   display: grid;
   justify-items: center;
-  gap: 8px;
+  gap: var(--applause-gap);
   text-align: center;
   animation: rise 0.5s 0.25s backwards;
 }
@@ -96,11 +97,11 @@
   display: flex;
   flex-wrap: wrap;
   justify-content: center;
-  gap: 8px;
+  gap: var(--applause-gap);
 }
 
 .applause :is(button, .button) {
-  min-height: 44px;
+  min-height: var(--applause-button);
   padding-inline: 20px;
   font-size: 1rem;
 }
@@ -128,7 +129,7 @@
 }
 
 .star-list li.earned { color: var(--gold); }
-.star-list .star { width: 40px; height: 40px; stroke-width: 1.4; }
+.star-list .star { width: var(--applause-star); height: var(--applause-star); stroke-width: 1.4; }
 
 .star-list .star.earned {
   filter: drop-shadow(0 0 10px #ffb52e99);

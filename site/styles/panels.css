@@ -30,7 +30,7 @@ dialog.panel::backdrop, dialog.confirm::backdrop { background: #07031299; }
   text-transform: uppercase;
 }
 
-.tally { margin: 0; color: var(--lilac); }
+.star-total { margin: 0; color: var(--lilac); }
 
 .start-over {
   display: flex;

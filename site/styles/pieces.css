@@ -9,7 +9,6 @@
 .tint-6 { --tint: #25f0b4; }
 .tint-7 { --tint: #ff5548; }
 .tint-8 { --tint: #5c86ff; }
-.tint-9 { --tint: #ffb8ec; }
 
 .bare-wire {
   stroke: color-mix(in srgb, var(--tint) 50%, #3a3355);

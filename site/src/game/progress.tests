@@ -143,7 +143,7 @@ test "a round has \"Every answer\" exactly when all have been face up at once" (
   }
 }
 
-test "the show's tally leaves out the encores, and there's always a fresh one until the last" {
+test "the show's total leaves out the encores, and there's always a fresh one until the last" {
   var progress = Progress()
   for number in [17, 15, 16, 19] { progress.records[number] = Record { found: ["1 < 2"] } }
   expect progress.show_star_count() == 2 and progress.encores() == [16, 17, 18, 19]

@@ -14,7 +14,7 @@ const act_length = show_length / acts.size
 
 pub view RoundPicker(on.close) {
   <Panel title="Pick a round" on.close={on.close()}>
-    <p class="tally">
+    <p class="star-total">
       "You have {saving.progress.show_star_count()} of the show’s {show_length * Star.all.size} stars."
     </p>
     <StartOver on.done={on.close()}/>
